@@ -1,0 +1,70 @@
+// A book as the editor supplied it. The claims about narration are all stated in these terms.
+// Pages, sentences and words are counted from 0, and all positions are in frames of sound.
+import ./wav
+
+pub type Language = first | second
+
+// The word is heard from frame `start` of its recording, up to but not including `end`.
+pub data Word { text: Text, start: Size, end: Size } where start < end
+
+// One sentence in one language. Its frames are at `address` in the book's sound.
+pub type Recording {
+  pub readonly address: Size,
+  pub readonly frames: Size,
+  pub readonly words: List<Word> = [],
+} where frames > 0
+  claim every word in @words { word.end <= @frames }
+
+  // Words are in order, and no two are heard at once.
+  claim every j in 0..@words.size {
+    every i in 0..j { @words[i].end <= @words[j].start }
+  }
+
+pub data Sentence { first: Recording, second: Recording }
+
+// A page with no sentences is just a picture.
+pub data Page { sentences: List<Sentence> }
+
+pub data Languages { first: Text, second: Text }
+pub data Book { languages: Languages, pages: List<Page>, format: wav.Format, sound: List<u8> }
+
+pub type Misplaced = overlaps | past_the_end
+
+pub fn Recording.new(address: Size, frames: Size) -> Recording {
+  require frames > 0
+
+  Recording { address, frames }
+}
+
+pub fn Recording.add(edit self, take word: Word) fails Misplaced {
+  if @words.last() is some(last) and word.start < last.end { fail :overlaps }
+  if word.end > @frames { fail :past_the_end }
+  @words.push(word)
+}
+
+pub fn Sentence.recording(self, language: Language) -> read Recording {
+  match language {
+    :first => @first
+    :second => @second
+  }
+}
+
+pub fn Languages.name(self, language: Language) -> Str {
+  match language {
+    :first => @first
+    :second => @second
+  }
+}
+
+pub fn Languages.find(self, name: Str) -> Language? {
+  if name == @first { :first } else if name == @second { :second } else { none }
+}
+
+test "words may touch each other and the end, but not cross them" {
+  var recording = Recording(0, 10)
+  recording.add(Word { text: "a", start: 2, end: 5 })
+  expect recording.add(Word { text: "b", start: each(0, 4), end: 6 }) fails :overlaps
+  expect recording.add(Word { text: "b", start: 5, end: 11 }) fails :past_the_end
+  recording.add(Word { text: "b", start: 5, end: 10 })
+  expect recording.words.size == 2
+}
