@@ -1,0 +1,128 @@
+// Reads book.txt and the samples that it names. README.md describes the format.
+import ./book { Book, Languages, Page, Recording, Sentence, Word }
+import ./lines { Line, Lines, Mistake }
+import ./wav
+
+// The samples so far, end to end. One that's named again, as a refrain is, is only stored once.
+type Samples {
+  format: wav.Format? = none,
+  sound: List<u8> = [],
+  by_name: Map<Text, Recording> = Map(),  // These have no words.
+}
+
+type Parser { lines: Lines, languages: Languages, samples: Samples = Samples {} }
+
+// `load` returns the contents of the sample file with a given name.
+pub fn parse<E>(text: Str, load: fn(Str) -> List<u8> fails E) -> Book fails Mistake | E {
+  var lines = Lines(text)
+  var heading = lines.next() else fail Mistake { line_number: 1, message: "the book is empty" }
+  languages = parse_languages(edit heading)
+
+  var parser = Parser { lines, languages }, pages = List<Page>()
+  while parser.page(pages.size + 1, load) is some(page) { pages.push(page) }
+  parser.reject_next_line()
+
+  format = parser.samples.format else fail heading.mistake("the book has no sentences")
+  Book { languages, pages, format, sound: take parser.samples.sound }
+}
+
+fn parse_languages(edit line: Line) -> Languages {
+  has_keyword = line.accept("languages")
+  first = line.word()
+  second = line.word()
+  if not has_keyword or second.is_empty() or first == second or not is_printable(first + second) {
+    fail line.mistake("expected \"languages\" and two different names")
+  }
+
+  line.finish()
+  Languages { first, second }
+}
+
+fn Parser.page<E>(edit self, number: Int, load: fn(Str) -> List<u8> fails E) -> Page? {
+  line = try @lines.next_after("page")
+  if line.rest.parse_digits(10) != number { fail line.mistake("expected page {number}") }
+
+  var sentences = List<Sentence>()
+  while @sentence(load) is some(sentence) { sentences.push(sentence) }
+  Page { sentences }
+}
+
+fn Parser.sentence<E>(edit self, load: fn(Str) -> List<u8> fails E) -> Sentence? {
+  heading = try @lines.next_after("sentence")
+  heading.finish()
+  first = @recording(heading, :first, load)
+  second = @recording(heading, :second, load)
+  Sentence { first, second }
+}
+
+fn Parser.recording<E>(
+  edit self,
+  heading: Line,
+  language: book.Language,
+  load: fn(Str) -> List<u8> fails E,
+) -> Recording {
+  name: Text = @languages.name(language)
+  var line = @lines.next() else fail heading.mistake("the sentence has no {name} sample")
+  if not line.accept("sample") or not line.accept(name) or line.rest.is_empty() {
+    fail line.mistake("expected \"sample {name}\" and a file")
+  }
+
+  var recording = @samples.named_by(line, load)
+  format = @samples.format else panic("the first sample sets the format")
+  while @lines.next_with_number() is some(timing) { add_word(edit recording, timing, format) }
+  recording
+}
+
+fn Parser.reject_next_line(edit self) {
+  if @lines.next() is some(line) {
+    fail line.mistake("expected a page, or a sentence on one, and not \"{line.rest}\"")
+  }
+}
+
+// Returns a recording, with no words yet, of the file that the rest of the line names.
+fn Samples.named_by<E>(edit self, line: Line, load: fn(Str) -> List<u8> fails E) -> Recording {
+  name = line.rest
+  if @by_name.get(name) is some(known) { return known }
+
+  file = load(name)
+  sample = wav.decode(file) catch problem { fail line.mistake("{name} {problem.message}") }
+  if @format is some(format) and sample.format != format {
+    fail line.mistake("{name} is {sample.format}, but the first sample is {format}")
+  }
+
+  if sample.bytes.is_empty() { fail line.mistake("{name} has no sound in it") }
+
+  frame_size = sample.format.frame_size()
+  recording = Recording(@sound.size / frame_size, sample.bytes.size / frame_size)
+  @format = sample.format
+  @sound.extend(sample.bytes)
+  @by_name[name] = recording
+  recording
+}
+
+fn add_word(edit recording: Recording, take line: Line, format: wav.Format) {
+  start_ms = line.milliseconds()
+  end_ms = line.milliseconds()
+  text = line.rest
+  if text.is_empty() { fail line.mistake("expected a word after its times") }
+  if not is_printable(text) {
+    fail line.mistake("the word has a tab or a control character in it")
+  }
+
+  if end_ms <= start_ms { fail line.mistake("the word has to end after it starts") }
+
+  {
+    start = format.frame_at(start_ms) else fail book.Misplaced.past_the_end
+    end = format.frame_at(end_ms) else fail book.Misplaced.past_the_end
+    recording.add(Word { text, start, end })
+  } catch misplaced {
+    fail line.mistake(match misplaced {
+      :overlaps => "the word starts before the one above it ends"
+      :past_the_end =>
+        "the word ends after its sample, which lasts {format.ms_at(recording.frames)} ms"
+    })
+  }
+}
+
+// Words and names go in the timeline, whose columns a control character could break.
+fn is_printable(text: Str) -> Bool { text.bytes.all(byte => byte >= ' ' and byte != 127) }

@@ -1,0 +1,88 @@
+import ./helpers { one_per_ms, small_book, small_book_text, wav_file }
+
+const stereo = wav.Format { rate: 22_050, channels: 2, depth: 2 }
+
+fn sample_file(name: Str) -> List<u8> {
+  match name {
+    "song.mp3" => copy "ID3".bytes
+    "empty" => wav_file(one_per_ms, [])
+    "in stereo" | "also in stereo" => wav_file(stereo, [u8(0); 400])
+    else => wav_file(one_per_ms, name)
+  }
+}
+
+fn mistake_in(text: Str) -> Text {
+  _ = parse(text, sample_file) catch e { return "{e.line_number}: {e.message}" }
+  "none"
+}
+
+fn mistake_after(part: Str, replacement: Str) -> Text {
+  mistake_in(small_book_text.replace(part, replacement))
+}
+
+test "a book's pages, sound and words are read" {
+  read_book = small_book()
+  expect read_book.languages == Languages { first: "English", second: "Yoruba" }
+  expect read_book.pages.map(page => page.sentences.size) == [2, 1, 0, 1]
+  expect read_book.sound == "abcdefABCDghijGHIJKLmnoMNOxyzXY".bytes
+  recording = read_book.pages[0].sentences[1].second
+  expect recording.address == 14 and recording.frames == 6
+  expect recording.words == [Word { text: "Ìjàpá", start: 1, end: 5 }]
+}
+
+test "a refrain's sound is stored once, and has its own words each time" {
+  refrain = parse(small_book_text.replace("xyz", "mno"), sample_file)
+  expect refrain.sound.ends_with("mnoMNOXY")
+  expect refrain.pages[3].sentences[0].first.address == 20
+  expect refrain.pages[3].sentences[0].first.words == [Word { text: "End", start: 0, end: 3 }]
+}
+
+test "positions are in frames, and a sample needs no words" {
+  text = "languages a b\npage 1\nsentence\nsample a in stereo\nsample b also in stereo\n1 4 Gbam!"
+  recording = parse(text, sample_file).pages[0].sentences[0].second
+  expect recording.address == 100 and recording.frames == 100
+  expect recording.words == [Word { text: "Gbam!", start: 23, end: 89 }]
+}
+
+test "mistakes in a book's outline" {
+  expect mistake_in("") == "1: the book is empty"
+  expect mistake_in(each("page 1", "languages a", "languages a a"))
+    == `1: expected "languages" and two different names`
+  expect mistake_in("languages a b c") == `1: didn't expect "c"`
+  expect mistake_in("languages a b\npage 1") == "1: the book has no sentences"
+  expect mistake_after("page 2", "page 3") == "15: expected page 2"
+  expect mistake_after("page 2", "pgae 2")
+    == `15: expected a page, or a sentence on one, and not "pgae 2"`
+}
+
+test "every sentence needs its match" {
+  expect mistake_after("sample Yoruba MNO", "sentence") == `19: expected "sample Yoruba" and a file`
+  expect mistake_after("Yoruba MNO", each("English MNO", "Yoruba"))
+    == `19: expected "sample Yoruba" and a file`
+  expect mistake_in("languages a b\npage 1\nsentence\nsample a x")
+    == "3: the sentence has no b sample"
+}
+
+test "mistakes in a sample" {
+  expect mistake_after("mno", "song.mp3") == "17: song.mp3 isn't a WAV file"
+  expect mistake_after("mno", "empty") == "17: empty has no sound in it"
+  expect mistake_after("mno", "in stereo")
+    .starts_with("17: in stereo is 22050 Hz, 16 bits, 2 channels, but")
+}
+
+test "mistakes in a word's timing" {
+  expect mistake_after("3 5 m", "2 5 m") == "6: the word starts before the one above it ends"
+  expect mistake_after("3 5 m", each("3 3 m", "5 3 m")) == "6: the word has to end after it starts"
+  expect mistake_after("3 5 m", each("3 7 m", "3 9999999999999999 m"))
+    == "6: the word ends after its sample, which lasts 6 ms"
+  expect mistake_after("3 5 m", "3 m") == "6: expected a time in whole milliseconds"
+  expect mistake_after("morning", "") == "6: expected a word after its times"
+  expect mistake_after("morning", "a\tb") == "6: the word has a tab or a control character in it"
+}
+
+test "a damaged book is read or refused, without a panic" (position: u16, byte: u8?) {
+  var text = copy small_book_text.bytes
+  index = Int(position) % text.size
+  if byte is some(new_byte) { text[index] = new_byte } else { text.truncate(index) }
+  _ = mistake_in(text.utf8_lossy())
+}
