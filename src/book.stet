@@ -28,6 +28,9 @@ pub data Page { sentences: List<Sentence> }
 pub data Languages { first: Text, second: Text }
 pub data Book { languages: Languages, pages: List<Page>, format: wav.Format, sound: List<u8> }
 
+// Names one recording.
+pub data Place { page: Size, sentence: Size, language: Language }
+
 pub type Misplaced = overlaps | past_the_end
 
 pub fn Recording.new(address: Size, frames: Size) -> Recording {
@@ -47,6 +50,16 @@ pub fn Sentence.recording(self, language: Language) -> read Recording {
     :first => @first
     :second => @second
   }
+}
+
+pub spec fn has_place(pages: [Page], place: Place) -> Bool {
+  place.page < pages.size and place.sentence < pages[place.page].sentences.size
+}
+
+pub spec fn recording_at(pages: [Page], place: Place) -> Recording {
+  require has_place(pages, place)
+
+  pages[place.page].sentences[place.sentence].recording(place.language)
 }
 
 pub fn Languages.name(self, language: Language) -> Str {
