@@ -1,0 +1,41 @@
+import bytes
+import ./helpers { small_book }
+
+const timing = Timing { settle_ms: 3, release_ms: 2 }
+
+// Takes a page's number for each millisecond, or a dot for none, and returns the sound of each.
+fn heard(readings: Str, switch_at: Int = 99) -> Text {
+  source = small_book()
+  tables = Tables(source.pages)
+  var device = Device(tables, timing), sound = List<u8>()
+  for ms, digit in readings.bytes {
+    reading: Reading = if digit == '.' { none } else { Int(digit - '1') }
+    device.poll(reading, if ms < switch_at { :first } else { :second })
+    sound.push(
+      if device.play(tables, 1) is some(burst) { source.sound[burst.address] } else { '.' }
+    )
+  }
+
+  sound.utf8_lossy()
+}
+
+test "only the page that the child stops on is read" {
+  expect heard("1122.444444") == ".......xyz."
+}
+
+test "the story carries on through a flicker" {
+  expect heard("1111.121.111.11") == "..abcdefghij..."
+}
+
+test "a page that's left goes quiet, and starts again if it's opened again" {
+  expect heard("11111..1111") == "..abcd...ab"
+}
+
+test "a switch takes effect at once, or when a page opens" {
+  expect heard("111111111111", switch_at: 9) == "..abcdefgGHI"
+  expect heard("..22222", switch_at: each(0..=4)) == "....MNO"
+}
+
+test "the working memory is tiny" {
+  expect (try bytes.memory_size(Device(Tables(small_book().pages), timing))) <= 128
+}
