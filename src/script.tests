@@ -1,0 +1,50 @@
+import ./helpers { small_book }
+
+const every_action = """
+  0 turn 1
+  # A comment
+  10 turn 4 flicker 30
+  10 language Yoruba
+  50 sensor 2 on
+  51 sensor 2 off
+  90 close flicker 5
+  """
+
+fn mistake_in(text: Str) -> Text {
+  source = small_book()
+  _ = parse(text, source) catch e { return "{e.line_number}: {e.message}" }
+  "none"
+}
+
+test "every action is read" {
+  events = parse(every_action, small_book())
+  expect events.map(event => event.at_ms) == [0, 10, 10, 50, 51, 90]
+  expect events.map(event => event.action) == [
+    :turn(0, 0),
+    :turn(3, 30),
+    :choose(:second),
+    :set_sensor(1, true),
+    :set_sensor(1, false),
+    :turn(none, 5),
+  ]
+}
+
+test "mistakes are named, with their lines" {
+  expect mistake_in("5 turn 1\n\n4 close") == "3: the time is earlier than the one above it"
+  expect mistake_in("turn 1") == "1: expected a time in whole milliseconds"
+  expect mistake_in(each("0", "0 tear 1")) == "1: expected turn, close, sensor or language"
+  expect mistake_in(each("0 turn", "0 turn 0", "0 turn 5", "0 sensor 5 on"))
+    == "1: expected a page from 1 to 4"
+  expect mistake_in("0 sensor 1 up") == "1: expected on or off"
+  expect mistake_in("0 language Igbo") == "1: expected English or Yoruba"
+  expect mistake_in("0 turn 1 slowly") == `1: didn't expect "slowly"`
+  expect mistake_in(each("5000000000 close", "0 close flicker 5000000000"))
+    == "1: a WAV file can't last that long"
+}
+
+test "a damaged script is read or refused, without a panic" (position: u16, byte: u8?) {
+  var text = copy every_action.bytes
+  index = Int(position) % text.size
+  if byte is some(new_byte) { text[index] = new_byte } else { text.truncate(index) }
+  _ = mistake_in(text.utf8_lossy())
+}
