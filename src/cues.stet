@@ -100,6 +100,12 @@ fn flatten<T: Copy + Equal>(groups: [List<T>]) -> (List<Size>, List<T>) {
   (firsts, items)
 }
 
+pub fn Tables.page_count(self) -> Size {
+  claim result == @pages.size
+
+  @first_sentences.size - 1
+}
+
 pub fn Tables.sentence_count(self, page: Size) -> Size {
   proved require page < @pages.size
   claim result == @pages[page].sentences.size

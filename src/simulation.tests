@@ -1,0 +1,56 @@
+import ./helpers { small_book }
+
+fn perform(script_text: Str) -> Performance {
+  source = small_book()
+  events = script.parse(script_text, source)
+  run(Tables(source.pages), source.format, Timing { settle_ms: 4, release_ms: 2 }, events)
+}
+
+// Returns the sound of each millisecond, with a dot for silence.
+fn heard(script_text: Str) -> Text {
+  performance = perform(script_text)
+  var sound = List.filled(performance.frames, u8('.'))
+  for passage in performance.passages {
+    burst = passage.burst
+    sound[passage.at..passage.end()].copy_from(small_book().sound[burst.address..][..burst.frames])
+  }
+
+  sound.utf8_lossy()
+}
+
+test "a run lasts until the script is over and the book is silent" {
+  expect heard("") == ""
+  expect heard("0 turn 1") == "...abcdefghij"
+  expect heard("0 turn 3") == "..."
+  expect heard("0 turn 1\n5 close") == "...abc"
+  expect heard("0 turn 2\n9 close") == "...mno...."
+}
+
+test "a page waits for its flicker to end" {
+  expect heard("0 turn 2 flicker 10") == ".............mno"
+}
+
+test "riffling through the book reads only the last page" {
+  expect heard("0 turn 1\n3 turn 2\n6 turn 3\n9 turn 4") == "............xyz"
+}
+
+test "of events at the same time, only the outcome is seen" {
+  expect heard("0 turn 1\n5 turn 2\n5 language Yoruba\n5 turn 1\n5 language English")
+    == "...abcdefghij"
+}
+
+test "switching back and forth restarts the sentence each time" {
+  expect heard("0 turn 1\n11 language Yoruba\n13 language English") == "...abcdefghGHghij"
+}
+
+test "there's one passage for each word and each pause" {
+  expect perform("0 turn 1").passages.map(passage => (passage.at, passage.burst.lit_word else -1))
+    == [(3, -1), (4, 0), (6, 1), (8, -1), (9, 0)]
+}
+
+test "a run that outlasts a WAV file fails" {
+  fastest = wav.Format { rate: 0xffff_ffff, channels: 1, depth: 1 }
+  events = [Event { at_ms: 0, action: :turn(0, 0) }]
+  timing = Timing { settle_ms: 2000, release_ms: 1 }
+  expect run(Tables(small_book().pages), fastest, timing, events) fails TooLong {}
+}
