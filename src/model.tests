@@ -1,0 +1,253 @@
+// Compares everything from the editor's text to the output's bytes with a slow, plain model. The
+// model follows README.md one frame at a time, and calls none of the program's logic.
+import ./book
+import ./cues { Tables }
+import ./helpers { wav_file }
+import ./lines
+import ./manuscript
+import ./output
+import ./script
+import ./sensors { Timing }
+import ./simulation
+import ./wav
+
+type Gap = Int where 0 <= it <= 2
+type Length = Int where 1 <= it <= 4
+type Delay = Int where 0 <= it <= 12
+type PageIndex = Int where 0 <= it <= 2
+
+// Each word is the pause before it and its length, in milliseconds.
+data Speech { words: Words, tail: Gap }
+type Words = List<(Gap, Length)> where it.size <= 3
+type Sentences = List<[Speech; 2]> where it.size <= 3
+type Story = [Sentences; 3]
+
+type Move =
+  | turn(PageIndex)
+  | fumble(PageIndex, Delay)
+  | close(Delay)
+  | sensor(PageIndex, Bool)
+  | switch
+
+type Moves = List<(Delay, Move)> where it.size <= 30
+
+const names = ["English", "Igbo"]
+
+// Neither this rate nor this size of frame is a round number.
+const rate = 2205
+const format = wav.Format { rate, channels: 1, depth: 3 }
+
+fn ms_of(frame: Int) -> Int { frame * 1000 / rate }
+
+// Returns the word that's heard in each frame.
+fn Speech.frames(self) -> List<Int?> {
+  var by_ms = List<Int?>(), by_frame = List<Int?>()
+  for word, (gap, length) in @words {
+    by_ms.grow_by(gap, none)
+    by_ms.grow_by(length, word)
+  }
+
+  by_ms.grow_by(if @words.is_empty() { 1 } else { @tail }, none)
+  while ms_of(by_frame.size) < by_ms.size { by_frame.push(by_ms[ms_of(by_frame.size)]) }
+  by_frame
+}
+
+// No two frames in a book are the same, and none is silent.
+fn frame_bytes(page: Int, sentence: Int, language: Int, frame: Int) -> [u8; 3] {
+  [u8(page + 1), u8(2 * sentence + language), u8(frame)]
+}
+
+fn book_of(story: Story) -> book.Book {
+  var text = "languages English Igbo\n", files = Map<Text, List<u8>>()
+  for page, sentences in story {
+    text.add("page {page + 1}\n")
+    for sentence, both in sentences {
+      text.add("sentence\n")
+      for language, speech in both {
+        file = "{page}-{sentence}-{language}"
+        text.add("sample {names[language]} {file}\n{speech.timings()}")
+        for frame in 0..speech.frames().size {
+          files.get_or_insert(file, []).extend(frame_bytes(page, sentence, language, frame))
+        }
+      }
+    }
+  }
+
+  manuscript.parse(text, file => wav_file(format, files[file]))
+}
+
+fn Speech.timings(self) -> Text {
+  var text = "", ms = 0
+  for word, (gap, length) in @words {
+    text.add("{ms + gap} {ms + gap + length} w{word}\n")
+    ms += gap + length
+  }
+
+  text
+}
+
+fn script_of(moves: Moves) -> Text {
+  var text = "", ms = 0, language = 0
+  for (delay, move) in moves {
+    ms += delay
+    if move is :switch { language = 1 - language }
+    text.add(match move {
+      :turn(page) => "{ms} turn {page + 1}\n"
+      :fumble(page, flicker) => "{ms} turn {page + 1} flicker {flicker}\n"
+      :close(flicker) => "{ms} close flicker {flicker}\n"
+      :sensor(page, is_on) => "{ms} sensor {page + 1} {if is_on { "on" } else { "off" }}\n"
+      :switch => "{ms} language {names[language]}\n"
+    })
+  }
+
+  text
+}
+
+data Input { page: Int?, language: Int }
+
+// Returns what the hardware shows in each millisecond, up to the first of its final state.
+fn inputs_of(moves: Moves) -> List<Input> {
+  var inputs = List<Input>(), on = List<Int>(), language = 0
+  var swings = List<Int?>()  // What's left of a flicker, last first.
+  for (delay, move) in moves {
+    for _ in 0..delay {
+      inputs.push(Input {
+        page: if swings.pop() is some(swing) { swing } else { only(on) },
+        language,
+      })
+    }
+
+    before = only(on)
+    match move {
+      :turn(page) | :fumble(page, _) => on = [page]
+      :close(_) => on = []
+      :sensor(page, true) => _ = on.push_unique(page)
+      :sensor(page, false) => on.retain(other => other != page)
+      :switch => language = 1 - language
+    }
+
+    if move is not :switch { swings = [] }
+    if move is :fumble(_, flicker) | :close(flicker) {
+      for i in 0..flicker {
+        swings.push(if i % 6 < 3 { before } else { only(on) })
+      }
+    }
+  }
+
+  for page in reverse swings { inputs.push(Input { page, language }) }
+  inputs + [Input { page: only(on), language }]
+}
+
+fn only(on: [Int]) -> Int? {
+  if on is [page] { page } else { none }
+}
+
+data Frame { page: Int, sentence: Int, language: Int, index: Int, word: Int? }
+
+fn rest_of_page(story: Story, page: Int, from_sentence: Int, language: Int) -> List<Frame> {
+  var frames = List<Frame>()
+  for sentence in from_sentence..story[page].size {
+    for index, word in story[page][sentence][language].frames() {
+      frames.push(Frame { page, sentence, language, index, word })
+    }
+  }
+
+  frames
+}
+
+fn open_page(seen: [Int?], was_open: Int?, settle: Length, release: Length) -> Int? {
+  page = seen[seen.size - 1]
+  if page is not none and seen.last_items(settle).count(each => each == page) == settle {
+    return page
+  }
+
+  if seen.last_items(release).has(was_open) { was_open } else { none }
+}
+
+fn model(story: Story, moves: Moves, settle: Length, release: Length) -> List<Frame?> {
+  inputs = inputs_of(moves)
+  var played = List<Frame?>(), queue = List<Frame>(), seen = List<Int?>()
+  var current = Input { page: none, language: 0 }, sentence = 0
+  loop {
+    ms = ms_of(played.size)
+    input = inputs[min(ms, inputs.size - 1)]
+    if seen.size == ms {
+      seen.push(input.page)
+      next = Input { ..input, page: open_page(seen, current.page, settle, release) }
+      if next.page != current.page { sentence = 0 }
+      if next != current {
+        queue = if next.page is some(page) {
+          rest_of_page(story, page, sentence, next.language)
+        } else {
+          []
+        }
+      }
+
+      current = next
+    }
+
+    if queue.is_empty() {
+      if ms >= inputs.size - 1 and current == input { return played }
+      played.push(none)
+    } else {
+      sentence = queue[0].sentence
+      played.push(queue.remove(0))
+    }
+  }
+}
+
+fn timeline_of(played: [Frame?]) -> List<Text> {
+  var rows = List<Text>(), on = 0
+  while on < played.size {
+    var off = on + 1
+    if played[on] is some(frame) and frame.word is some(word) {
+      while off < played.size
+          and played[off] == (Frame { ..frame, index: frame.index + off - on }) {
+        off += 1
+      }
+
+      label = "{frame.page + 1}\t{frame.sentence + 1}\t{word + 1}\t{names[frame.language]}\tw{word}"
+      rows.push("{ms_of(on)}\t{ms_of(off)}\t{on}\t{off}\t{label}")
+    }
+
+    on = off
+  }
+
+  rows
+}
+
+fn sound_of(played: [Frame?]) -> List<u8> {
+  var sound = List<u8>()
+  for slot in played {
+    sound.extend(
+      if slot is some(f) { frame_bytes(f.page, f.sentence, f.language, f.index) } else { [0, 0, 0] }
+    )
+  }
+
+  sound
+}
+
+test "the sound and the timeline match the model" (
+  story: Story,
+  moves: Moves,
+  settle: Length,
+  release: Length,
+) {
+  if story.all(page => page.is_empty()) {
+    expect book_of(story) fails lines.Mistake { message: "the book has no sentences", .. }
+    return
+  }
+
+  source = book_of(story)
+  events = script.parse(script_of(moves), source)
+  timing = Timing { settle_ms: u16(settle), release_ms: u16(release) }
+  performance = simulation.run(Tables(source.pages), source.format, timing, events)
+
+  var sound = List<u8>(), timeline = List<u8>()
+  output.write_sound(source, performance, piece => sound.extend(piece))
+  output.write_timeline(source, performance, piece => timeline.extend(piece))
+
+  played = model(story, moves, settle, release)
+  expect timeline.utf8_lossy().lines()[1..].join("\n") == timeline_of(played).join("\n")
+  expect sound == wav_file(format, sound_of(played))
+}
