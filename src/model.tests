@@ -128,8 +128,8 @@ fn inputs_of(moves: Moves) -> List<Input> {
 
     if move is not :switch { swings = [] }
     if move is :fumble(_, flicker) | :close(flicker) {
-      for i in 0..flicker {
-        swings.push(if i % 6 < 3 { before } else { only(on) })
+      for i in reverse 0..flicker {
+        swings.push(if i % 6 < 3 { only(on) } else { before })
       }
     }
   }

@@ -30,6 +30,10 @@ test "a page waits for its flicker to end" {
   expect heard("0 turn 2 flicker 10") == ".............mno"
 }
 
+test "the flicker of leaving a page doesn't help that page to settle" {
+  expect heard("0 turn 1\n3 turn 2 flicker {each(0..20)}").replace(".", "") == "mno"
+}
+
 test "riffling through the book reads only the last page" {
   expect heard("0 turn 1\n3 turn 2\n6 turn 3\n9 turn 4") == "............xyz"
 }
