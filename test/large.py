@@ -1,0 +1,68 @@
+#!/usr/bin/env python3
+"""Plays an hour of a 300-page book, and checks every lit word against the sound that was written."""
+import os
+import random
+import subprocess
+import wave
+
+RATE, PAGES, SENTENCES, WORDS, WORD_MS = 8000, 300, 3, 6, 250
+LANGUAGES = ["English", "Igbo"]
+
+
+def frame_of(page, sentence, word, language):
+    """Each word is one 16-bit value, which no other word has and which has no zero byte."""
+    number = ((page * SENTENCES + sentence) * WORDS + word) * 2 + LANGUAGES.index(language)
+    return bytes([number % 255 + 1, number // 255 + 1])
+
+
+def write_recording(book, page, sentence, language):
+    name = f"{language}-{page}-{sentence}.wav"
+    print("sample", language, name, file=book)
+    with wave.open(f"story/{name}", "wb") as sample:
+        sample.setparams((1, 2, RATE, 0, "NONE", ""))
+        for word in range(1, WORDS + 1):
+            print((word - 1) * WORD_MS, word * WORD_MS, "word", file=book)
+            sample.writeframes(frame_of(page, sentence, word, language) * (WORD_MS * RATE // 1000))
+
+
+os.mkdir("story")
+with open("story/book.txt", "w") as book:
+    print("languages", *LANGUAGES, file=book)
+    for page in range(1, PAGES + 1):
+        print("page", page, file=book)
+        for sentence in range(1, SENTENCES + 1):
+            print("sentence", file=book)
+            for language in LANGUAGES:
+                write_recording(book, page, sentence, language)
+
+# The child only stops on even pages, and flips past odd ones.
+random.seed(1)
+stopped_on = set()
+with open("turns.txt", "w") as script:
+    now = 0
+    while now < 3_600_000:
+        print(now, "turn", random.randrange(1, PAGES, 2), file=script)
+        now += random.choice([1, 100, 399])
+        page = random.randrange(2, PAGES + 1, 2)
+        stopped_on.add(page)
+        print(now, "turn", page, "flicker", 80, file=script)
+        now += random.randrange(480, 5000)
+        print(now, "language", random.choice(LANGUAGES), file=script)
+        now += random.randrange(3000)
+
+command = [os.environ["PROGRAM"], "story", "turns.txt", "--sound", "out.wav"]
+timeline = subprocess.run(command, check=True, stdout=subprocess.PIPE, text=True).stdout
+with wave.open("out.wav") as output:
+    sound = output.readframes(output.getnframes())
+
+# These samples have no pauses, so the timeline alone is enough to rebuild the sound.
+rebuilt = bytearray(len(sound))
+heard = set()
+for row in timeline.splitlines()[1:]:
+    *numbers, language, _ = row.split("\t")
+    _, _, on, off, page, sentence, word = map(int, numbers)
+    rebuilt[2 * on:2 * off] = frame_of(page, sentence, word, language) * (off - on)
+    heard.add(page)
+
+assert rebuilt == sound
+assert heard == stopped_on
