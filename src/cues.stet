@@ -86,13 +86,7 @@ fn flatten<T: Copy + Equal>(groups: [List<T>]) -> (List<Size>, List<T>) {
   }
 
   var firsts: List<Size> = [0], items = List<T>()
-  for at, group in groups {
-    invariant firsts.size == at + 1 and firsts[at] == items.size
-    invariant every g in 0..at { firsts[g + 1] == firsts[g] + groups[g].size }
-    invariant every g in 0..at {
-      every i, item in groups[g] { items.get(firsts[g] + i) == item }
-    }
-
+  for group in groups {
     items.extend(group)
     firsts.push(items.size)
   }

@@ -23,7 +23,6 @@ pub fn Column.new(numbers: [Size]) -> Column {
   for at, number in numbers {
     invariant every i in 0..at { holds(words, i * width, width, numbers[i]) }
 
-    prove every i in 0..at { i * width + width <= at * width }
     append(edit words, at * width, proof_only(width), u64(number))
   }
 

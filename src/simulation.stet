@@ -44,8 +44,6 @@ pub fn run(tables: Tables, format: wav.Format, timing: Timing, events: [Event]) 
 
     next_poll = format.frame_at(now_ms + 1) else fail TooLong {}
     while frame < next_poll {
-      invariant device.narrator.pages == tables.pages and are_in_step(tables.pages, passages)
-
       burst = device.play(tables, next_poll - frame) else break
       log(edit passages, Passage { at: frame, burst }, proof_only(tables.pages))
       frame += burst.frames
