@@ -16,3 +16,14 @@
 7. A run never damages the editor's files, and never leaves half a sound file.
 
 ## Other rules
+- The sensors and the switch are polled at the start of each millisecond, after all of that millisecond's events. So a page that's turned to at 0 is first heard at 399, on its 400th poll, and events that undo each other at the same time do nothing.
+- A page that has been left carries on until its release time is up, or another page settles. Its word goes dark on the frame at which its sound is cut off.
+- A page that's opened again is read from its top, in whichever language the switch is set to.
+- A sentence follows the last with no pause, so any pause belongs in the samples. A switch that falls exactly between two sentences repeats the earlier one.
+- The language switch doesn't flicker, and choosing the language that's already set does nothing.
+- A `turn`, `close` or `sensor` line ends any flicker that's still going on.
+- `--settle` and `--release` are from 1 to 65,535 ms, as the firmware counts them in 16 bits.
+- A word's times are rounded up to a frame, and the timeline's milliseconds are rounded down.
+- A sample has to be inside the book's folder. It may have no words, as a sound effect doesn't, and one that's named twice is stored once.
+- A run whose sound wouldn't fit in a WAV file, which holds 4 GiB, is refused.
+- Nothing is written if an input has a mistake, and the timeline is only printed once the sound has been saved.
