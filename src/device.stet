@@ -2,7 +2,7 @@
 import ./book { Language }
 import ./cues { Tables }
 import ./narrator { Burst, Narrator, is_in_step }
-import ./sensors { Debouncer, Reading, Timing, held, is_gone }
+import ./sensors { Debouncer, Reading, Timing, has_settled, is_gone, is_stopped_on }
 
 pub type Device { pub readonly debouncer: Debouncer, pub readonly narrator: Narrator }
   claim @narrator.page == @debouncer.page
@@ -22,10 +22,14 @@ pub fn Device.poll(edit self, reading: Reading, language: Language) {
   claim @debouncer.timing == old @debouncer.timing and @narrator.pages == old @narrator.pages
   claim @narrator.language == language
 
-  // The story keeps its place for as long as its page and its language stay the same.
+  // The story keeps its sentence for as long as its page stays open, and its place in that sentence
+  // for as long as the language stays the same too.
+  claim @narrator.sentence
+    == if @narrator.page == old @narrator.page { old @narrator.sentence } else { 0 }
   claim if @narrator.page == old @narrator.page and language == old @narrator.language {
-    @narrator.sentence == old @narrator.sentence
-      and @narrator.frames_played == old @narrator.frames_played
+    @narrator.frames_played == old @narrator.frames_played
+  } else {
+    @narrator.frames_played == 0
   }
 
   @debouncer.poll(reading)
@@ -44,36 +48,54 @@ pub fn Device.play(edit self, tables: Tables, max_frames: Size) -> Burst? {
     is_in_step(tables.pages, burst) and burst.frames <= max_frames
   }
 
-  // A page is only heard if it has lain open for the whole settling time, and wasn't left long ago.
+  // A page is only heard if it has lain open for the whole settling time, and hasn't been left
+  // since.
   claim if result is some(burst) {
     readings = @debouncer.readings
-    timing = @debouncer.timing
-    held(readings, burst.place.page, timing.settle_ms, @debouncer.settled_at.value)
-      and not is_gone(readings, burst.place.page, timing.release_ms)
+    is_stopped_on(readings, @debouncer.timing, burst.place.page, readings.size)
+  }
+
+  proof if @debouncer.page is some(page) {
+    sensors.is_open_while_stopped_on(
+      @debouncer.readings, @debouncer.timing, page, @debouncer.readings.size,
+    )
   }
 
   @narrator.play(tables, max_frames)
 }
 
-// States a rule about two calls, and is only here for its claim. If the language is switched on an
-// open page, the next sound is the very start of the matching sentence.
+// States a rule about two calls, and is only here for its claim. If the language is switched while
+// a page is being read, the next sound is the very start of the matching sentence. The sensors may
+// show anything in that poll, as they do in a flicker or the release time. Only if the page is left
+// in that same poll is it not heard again.
 pub fn switch_resumes_at_match(
   edit device: Device,
   tables: Tables,
+  reading: Reading,
   place: book.Place,
   max_frames: Size,
 ) -> ProofOnly<Bool> {
   require max_frames > 0
   proved require tables.pages == device.narrator.pages and book.has_place(tables.pages, place)
+  proved require if reading is some(page) { page < tables.pages.size }
   proved require device.narrator.page == place.page and device.narrator.sentence == place.sentence
   proved require device.narrator.language != place.language
   claim result
 
-  device.poll(place.page, place.language)
+  device.poll(reading, place.language)
   next = device.play(tables, max_frames)
+
+  spec readings = device.debouncer.readings
+  spec timing = device.debouncer.timing
+  spec is_replaced = has_settled(readings, timing, readings.size) and reading != place.page
+  spec is_released = is_gone(readings, place.page, timing.release_ms, readings.size)
   proof_only(
-    next is some(burst)
-      and burst.place == place
-      and burst.address == book.recording_at(tables.pages, place).address
+    if is_replaced or is_released {
+      next?.place.page != place.page
+    } else {
+      next is some(burst)
+        and burst.place == place
+        and burst.address == book.recording_at(tables.pages, place).address
+    }
   )
 }

@@ -31,9 +31,23 @@ test "a page that's left goes quiet, and starts again if it's opened again" {
   expect heard("11111..1111") == "..abcd...ab"
 }
 
+test "a page that was read earlier is silent when it's only flipped past" {
+  expect heard("1111..11.11.") == "..abc......."
+  expect heard("1112221122") == "..ab.mn..."
+}
+
 test "a switch takes effect at once, or when a page opens" {
   expect heard("111111111111", switch_at: 9) == "..abcdefgGHI"
   expect heard("..22222", switch_at: each(0..=4)) == "....MNO"
+}
+
+test "a switch during a flicker resumes at the matching sentence" {
+  expect heard(each("111111111.11", "111111111211"), switch_at: 9) == "..abcdefgGHI"
+}
+
+test "a switch in the release time is heard until the page is dropped" {
+  expect heard("111111111...", switch_at: 9) == "..abcdefgG.."
+  expect heard("111111111222", switch_at: 10) == "..abcdefgh.M"
 }
 
 test "the working memory is tiny" {

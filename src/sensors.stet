@@ -18,12 +18,10 @@ pub type Debouncer {
   latest: Reading = none,
   steady_ms: u16 = 0,  // How long `latest` has lasted, up to the time that it needs to settle.
 
-  // Every reading so far, and how many there had been when `page` settled.
+  // Every reading so far.
   pub readonly readings: ProofOnly<List<Reading>> = proof_only([]),
-  pub readonly settled_at: ProofOnly<Count> = proof_only(Count { value: 0 }),
 }
-  // A page that was only flipped past is never the one that's read.
-  claim if @page is not none { held(@readings, @page, @timing.settle_ms, @settled_at.value) }
+  claim @page == open_page(@readings, @timing, @readings.size)
 
   // The two counters are exact.
   claim (@steady_ms == 0) == @readings.is_empty()
@@ -35,23 +33,86 @@ pub type Debouncer {
     @away_ms < @timing.release_ms
       and @away_ms < @readings.size
       and @readings[@readings.size - 1 - @away_ms] == @page
-      and is_gone(@readings, @page, @away_ms)
+      and is_gone(@readings, @page, @away_ms, @readings.size)
   }
 
-pub spec data Count { value: Int }
+// The page that's open after the first `end` readings. One that has settled is chosen at once, and
+// stays chosen through any short flicker.
+pub spec fn open_page(readings: [Reading], timing: Timing, end: Int) -> Size? {
+  decreases max(end, 0)
+
+  if end <= 0 or end > readings.size { return none }
+  if has_settled(readings, timing, end) { return readings[end - 1] }
+  page = open_page(readings, timing, end - 1)
+  if is_gone(readings, page, timing.release_ms, end) { none } else { page }
+}
+
+// Whether a page has been stopped on and not left since, after the first `end` readings. Having
+// settled on an earlier visit isn't enough.
+pub spec fn is_stopped_on(readings: [Reading], timing: Timing, page: Size, end: Int) -> Bool {
+  any start in 1..=end { is_visit(readings, timing, page, start, end) }
+}
+
+// The page had settled by `start`. From then until `end`, it was never gone for the release time,
+// and no other page settled.
+spec fn is_visit(readings: [Reading], timing: Timing, page: Size, start: Int, end: Int) -> Bool {
+  held(readings, page, timing.settle_ms, start) and every now in start..=end {
+    not is_gone(readings, page, timing.release_ms, now)
+      and if has_settled(readings, timing, now) { readings[now - 1] == page }
+  }
+}
 
 // Whether each of the `ms` readings before `end` was this one.
 pub spec fn held(readings: [Reading], reading: Reading, ms: Int, end: Int) -> Bool {
   0 <= ms <= end <= readings.size and every i in end - ms..end { readings[i] == reading }
 }
 
-spec fn has_settled(readings: [Reading], reading: Reading, ms: Int) -> Bool {
-  reading is not none and held(readings, reading, ms, readings.size)
+// Whether the readings before `end` have shown one page for the whole settling time.
+pub spec fn has_settled(readings: [Reading], timing: Timing, end: Int) -> Bool {
+  0 < end <= readings.size
+    and readings[end - 1] is not none
+    and held(readings, readings[end - 1], timing.settle_ms, end)
 }
 
-// Whether none of the last `ms` readings was this one.
-pub spec fn is_gone(readings: [Reading], reading: Reading, ms: Int) -> Bool {
-  every i in max(readings.size - ms, 0)..readings.size { readings[i] != reading }
+// Whether none of the `ms` readings before `end` was this one.
+pub spec fn is_gone(readings: [Reading], reading: Reading, ms: Int, end: Int) -> Bool {
+  every i in max(end - ms, 0)..min(end, readings.size) { readings[i] != reading }
+}
+
+// A page that's merely flipped past is never open, and one that the child stays on always is.
+pub proof fn is_open_while_stopped_on(readings: [Reading], timing: Timing, page: Size, end: Int) {
+  require 0 <= end <= readings.size
+  claim (open_page(readings, timing, end) == page) == is_stopped_on(readings, timing, page, end)
+
+  if end == 0 { return }
+  is_open_while_stopped_on(readings, timing, page, end - 1)
+  if has_settled(readings, timing, end) {
+    prove is_visit(readings, timing, page, end, end) == (readings[end - 1] == page)
+    prove every start in 1..=end {
+      if is_visit(readings, timing, page, start, end) { readings[end - 1] == page }
+    }
+  } else {
+    prove not is_visit(readings, timing, page, end, end)
+    prove every start in 1..end {
+      is_visit(readings, timing, page, start, end)
+        == (is_visit(readings, timing, page, start, end - 1)
+          and not is_gone(readings, page, timing.release_ms, end))
+    }
+  }
+}
+
+// What was open at one time doesn't depend on later readings.
+pub proof fn ignores_later_readings(
+  readings: [Reading],
+  longer: [Reading],
+  timing: Timing,
+  end: Int,
+) {
+  require 0 <= end <= readings.size and end <= longer.size
+  require every i in 0..end { readings[i] == longer[i] }
+  claim open_page(longer, timing, end) == open_page(readings, timing, end)
+
+  if end > 0 { ignores_later_readings(readings, longer, timing, end - 1) }
 }
 
 // A page only counts as open if no other page's sensor is on.
@@ -79,14 +140,15 @@ pub fn Debouncer.poll(edit self, reading: Reading) {
   claim @readings == old @readings + [reading] and @timing == old @timing
 
   // A page that has settled is chosen at once, and stays chosen through any short flicker.
-  claim if has_settled(@readings, reading, @timing.settle_ms) {
+  claim if has_settled(@readings, @timing, @readings.size) {
     @page == reading
-  } else if is_gone(@readings, old @page, @timing.release_ms) {
+  } else if is_gone(@readings, old @page, @timing.release_ms, @readings.size) {
     @page is none
   } else {
     @page == old @page
   }
 
+  proof ignores_later_readings(@readings, @readings + [reading], @timing, @readings.size)
   @readings = proof_only(@readings + [reading])
   if reading != @latest {
     @latest = reading
@@ -94,10 +156,7 @@ pub fn Debouncer.poll(edit self, reading: Reading) {
   }
 
   if @steady_ms < @timing.settle_ms { @steady_ms += 1 }
-  if reading is not none and @steady_ms == @timing.settle_ms {
-    @page = reading
-    @settled_at = proof_only(Count { value: @readings.size })
-  }
+  if reading is not none and @steady_ms == @timing.settle_ms { @page = reading }
 
   if @page is none { return }
   @away_ms = if reading == @page { 0 } else { @away_ms + 1 }
