@@ -1,5 +1,6 @@
 // The simulated hardware: a sensor for each page, and a slide switch for the language.
 import ./book { Language }
+import ./inputs { language_after, reading_after, steady_from, steady_reading }
 import ./script { Event }
 import ./sensors { Reading }
 
@@ -13,47 +14,63 @@ pub type Board {
   pub readonly language: Language = :first,
   shown: Reading = none,  // What the levels show. They're only scanned when they change.
   flicker: Flicker = Flicker { previous: none, start_ms: 0, end_ms: 0 },
+  pub readonly events: ProofOnly<List<Event>> = proof_only([]),  // Every event so far.
 }
-  claim if @shown is some(page) { page < @levels.size }
+  // Each sensor, and the switch, is as the script left it.
+  claim every page, level in @levels { level == inputs.is_on(@events, page) }
+  claim @language == language_after(@events)
+  claim @shown == steady_reading(@events, @levels.size)
   claim if @flicker.previous is some(page) { page < @levels.size }
+  claim @flicker.end_ms == steady_from(@events)
+  claim @flicker.start_ms == 0 or any event in @events { event.at_ms == @flicker.start_ms }
+  claim every ms: Size {
+    if ms >= @flicker.start_ms {
+      reading_after(@events, @levels.size, ms)
+        == if @flicker.swings_back(ms) { @flicker.previous } else { @shown }
+    }
+  }
 
 pub fn Board.new(page_count: Size) -> Board {
-  claim result.levels.size == page_count
+  claim result.levels.size == page_count and result.events.is_empty()
 
   Board { levels: List.filled(page_count, false) }
 }
 
 pub fn Board.apply(edit self, event: Event) {
-  claim @levels.size == old @levels.size
+  claim @levels.size == old @levels.size and @events == old @events + [event]
 
+  @events = proof_only(@events + [event])
+  var flicker_ms: Size = 0
   match event.action {
-    :turn(page, flicker_ms) => {
+    :turn(page, ms) => {
       @levels.fill(false)
       if page is some(index) { @levels[index] = true }
-      @rescan(event.at_ms, flicker_ms)
+      flicker_ms = ms
     }
-    :set_sensor(page, is_on) => {
-      @levels[page] = is_on
-      @rescan(event.at_ms, 0)
+    :set_sensor(page, is_on) => @levels[page] = is_on
+    :choose(language) => {
+      @language = language
+      return
     }
-    :choose(language) => @language = language
   }
-}
 
-fn Board.rescan(edit self, now_ms: Size, flicker_ms: Size) {
-  @flicker = Flicker { previous: @shown, start_ms: now_ms, end_ms: now_ms + flicker_ms }
+  @flicker = Flicker { previous: @shown, start_ms: event.at_ms, end_ms: event.at_ms + flicker_ms }
   @shown = sensors.scan(@levels)
 }
 
 pub fn Board.is_steady(self, now_ms: Size) -> Bool { now_ms >= @flicker.end_ms }
 
-// The first swing is to the new page, or the old one would seem to lie open for longer than it did.
 pub fn Board.reading(self, now_ms: Size) -> Reading {
+  proved require every event in @events { event.at_ms <= now_ms }
+  claim result == reading_after(@events, @levels.size, now_ms)
   claim if result is some(page) { page < @levels.size }
 
-  if @is_steady(now_ms) { return @shown }
-  swing = (now_ms - @flicker.start_ms) / swing_ms
-  if swing % 2 == 0 { @shown } else { @flicker.previous }
+  if @flicker.swings_back(now_ms) { @flicker.previous } else { @shown }
+}
+
+// The first swing is to the new page, or the old one would seem to lie open for longer than it did.
+fn Flicker.swings_back(self, now_ms: Size) -> Bool {
+  now_ms < @end_ms and (now_ms - @start_ms) / swing_ms % 2 != 0
 }
 
 test "a flicker swings between the two pages, and ends on time" {
@@ -70,4 +87,25 @@ test "a stuck sensor hides the open page, and setting one ends a flicker" {
   expect board.reading(5) is none
   board.apply(Event { at_ms: 6, action: :set_sensor(2, false) })
   expect board.reading(each(6..20)) == 1
+}
+
+test "every page of a large book has a sensor of its own" {
+  var board = Board(300)
+  for page in 0..300 {
+    board.apply(Event { at_ms: page, action: :set_sensor(page, true) })
+    expect board.reading(page) == page
+    board.apply(Event { at_ms: page, action: :set_sensor(page, false) })
+    expect board.reading(page) is none
+  }
+}
+
+test "a stuck sensor hides the open page, however far apart they are" {
+  var board = Board(300)
+  for stuck in 1..300 {
+    board.apply(Event { at_ms: 0, action: :turn(0, 0) })
+    board.apply(Event { at_ms: 0, action: :set_sensor(stuck, true) })
+    expect board.reading(0) is none
+    board.apply(Event { at_ms: 0, action: :set_sensor(0, false) })
+    expect board.reading(0) == stuck
+  }
 }
