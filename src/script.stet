@@ -9,8 +9,23 @@ pub type Action =
 
 pub data Event { at_ms: Size, action: Action }
 
-// Returns events in order of time, which only name pages that the book has.
+// Whether the events are in order of time, and only name pages that the book has.
+pub spec fn is_playable(events: [Event], page_count: Int) -> Bool {
+  every j, event in events {
+    is_inside(event.action, page_count) and every i in 0..j { events[i].at_ms <= event.at_ms }
+  }
+}
+
+pub spec fn is_inside(action: Action, page_count: Int) -> Bool {
+  match action {
+    :turn(some(page), _) | :set_sensor(page, _) => page < page_count
+    :turn(none, _) | :choose(_) => true
+  }
+}
+
 pub fn parse(text: Str, source: Book) -> List<Event> fails Mistake {
+  claim if succeeds { is_playable(result, source.pages.size) }
+
   var lines = Lines(text), events = List<Event>()
   while lines.next() is some(line) {
     event = parse_event(line, source)
@@ -25,6 +40,8 @@ pub fn parse(text: Str, source: Book) -> List<Event> fails Mistake {
 }
 
 fn parse_event(take line: Line, source: Book) -> Event {
+  claim if succeeds { is_inside(result.action, source.pages.size) }
+
   at_ms = line.milliseconds()
   action: Action = match line.word() {
     "turn" => {

@@ -29,6 +29,29 @@ test "every action is read" {
   ]
 }
 
+fn book_with_pages(count: Size) -> Book {
+  Book { ..small_book(), pages: List.filled(count, book.Page { sentences: [] }) }
+}
+
+test "every page of a large book can be named, at any time that a WAV file reaches" {
+  var text = "", expected = List<Event>()
+  for page in 0..1000 {
+    at_ms = page * 4_290_000
+    text.add("{at_ms} turn {page + 1} flicker {page * 1000}\n")
+    text.add("{at_ms} sensor {page + 1} {if page % 2 == 0 { "on" } else { "off" }}\n")
+    text.add("{at_ms} language {if page % 2 == 0 { "Yoruba" } else { "English" }}\n")
+    text.add("{at_ms} close flicker {page}\n")
+    expected.extend([
+      Event { at_ms, action: :turn(page, page * 1000) },
+      Event { at_ms, action: :set_sensor(page, page % 2 == 0) },
+      Event { at_ms, action: :choose(if page % 2 == 0 { :second } else { :first }) },
+      Event { at_ms, action: :turn(none, page) },
+    ])
+  }
+
+  expect parse(text, book_with_pages(1000)) == expected
+}
+
 test "mistakes are named, with their lines" {
   expect mistake_in("5 turn 1\n\n4 close") == "3: the time is earlier than the one above it"
   expect mistake_in("turn 1") == "1: expected a time in whole milliseconds"
