@@ -1,11 +1,12 @@
 // Runs the firmware against a script, a millisecond at a time, and logs what it plays.
 import ./board { Board }
-import ./book { Page }
+import ./book { Page, has_place, recording_at }
 import ./cues { Tables }
 import ./device { Device }
-import ./narrator { Burst, is_in_step }
-import ./script { Event }
+import ./narrator { Burst, Narrator, is_in_step }
+import ./script { Event, is_playable }
 import ./sensors { Timing }
+import ./session { Bookmark, Session, due_in_order, keeps_playing, stays_silent }
 import ./wav
 
 // A burst, and the frame of the output at which it starts.
@@ -22,36 +23,102 @@ spec fn are_in_step(pages: [Page], passages: [Passage]) -> Bool {
   every passage in passages { is_in_step(pages, passage.burst) }
 }
 
+// Whether these passages, with silence around them, are the first `frames` frames of a session.
+pub spec fn is_heard_in(session: Session, passages: [Passage], frames: Int) -> Bool {
+  is_pause(session, end_of(passages, passages.size), frames) and every i, passage in passages {
+    is_pause(session, end_of(passages, i), passage.at) and is_played(session, passage)
+  }
+}
+
+// Where the first `count` passages end.
+pub spec fn end_of(passages: [Passage], count: Int) -> Int {
+  if 0 < count <= passages.size {
+    passages[count - 1].at + passages[count - 1].burst.frames
+  } else {
+    0
+  }
+}
+
+spec fn is_pause(session: Session, start: Int, end: Int) -> Bool {
+  start <= end and every frame in start..end { session.is_silent(frame) }
+}
+
+spec fn is_played(session: Session, passage: Passage) -> Bool {
+  burst = passage.burst
+  has_place(session.pages, burst.place) and every frame in passage.at..passage.at + burst.frames {
+    offset = burst.address - recording_at(session.pages, burst.place).address
+    session.plays(frame, burst.place, offset + frame - passage.at)
+  }
+}
+
+spec fn goes_on_until(session: Session, end: Int) -> Bool {
+  every frame in 0..end { not session.is_over(frame) }
+}
+
+spec fn bookmark_of(narrator: Narrator) -> Bookmark {
+  Bookmark {
+    page: narrator.page,
+    language: narrator.language,
+    sentence: narrator.sentence,
+    frames_played: narrator.frames_played,
+  }
+}
+
 // Runs until the script is over, the sensors have settled and the book has fallen silent.
 pub fn run(tables: Tables, format: wav.Format, timing: Timing, events: [Event]) -> Performance
     fails TooLong {
+  proved require is_playable(events, tables.pages.size)
+  spec session = Session { pages: tables.pages, rate: format.rate, timing, events }
   claim if succeeds { are_in_step(tables.pages, result.passages) }
 
+  // Every frame is the one that the script calls for, from the right page in the right language.
+  claim if succeeds { is_heard_in(session, result.passages, result.frames) }
+
+  // The run ends just when it's over, and only fails if that's not before a WAV file's last ms.
+  claim if succeeds {
+    session.is_over(result.frames)
+      and goes_on_until(session, result.frames)
+      and result.frames <= format.max_frames()
+  } else {
+    goes_on_until(session, format.max_frames() - format.rate / 1000)
+  }
+
   var board = Board(tables.page_count()), device = Device(tables, timing)
-  var passages = List<Passage>(), pending = events
+  var passages = List<Passage>(), applied: Size = 0
   var now_ms: Size = 0, frame: Size = 0
   loop {
     invariant board.levels.size == tables.pages.size and device.narrator.pages == tables.pages
-    invariant are_in_step(tables.pages, passages)
+    invariant applied <= events.size and board.events == events[..applied]
+    invariant every event in board.events { event.at_ms <= now_ms }
+    invariant (frame - 1) * 1000 < now_ms * format.rate <= frame * 1000
+    invariant device.debouncer.timing == timing
+      and device.debouncer.readings == session.readings(now_ms)
+    invariant bookmark_of(device.narrator) == session.bookmark(frame)
+    invariant are_in_step(tables.pages, passages) and is_heard_in(session, passages, frame)
+    invariant goes_on_until(session, frame)
 
-    while pending.first() is some(event) and event.at_ms <= now_ms {
+    while events.get(applied) is some(event) and event.at_ms <= now_ms {
+      invariant board.levels.size == tables.pages.size
+      invariant applied <= events.size and board.events == events[..applied]
+      invariant every done in board.events { done.at_ms <= now_ms }
+
       board.apply(event)
-      pending = pending[1..]
+      applied += 1
     }
 
+    prove board.events == session.events_by(now_ms) by { due_in_order(events, now_ms, applied) }
     reading = board.reading(now_ms)
     device.poll(reading, board.language)
+    prove device.debouncer.readings == session.readings(now_ms + 1)
+    prove bookmark_of(device.narrator) == session.steer(session.bookmark(frame), now_ms)
 
     next_poll = format.frame_at(now_ms + 1) else fail TooLong {}
-    while frame < next_poll {
-      burst = device.play(tables, next_poll - frame) else break
-      log(edit passages, Passage { at: frame, burst }, proof_only(tables.pages))
-      frame += burst.frames
-    }
+    proof in_millisecond(session, now_ms, frame, next_poll)
+    frame = play_until(edit device, tables, edit passages, frame, next_poll, proof_only(session))
 
     is_silent = frame < next_poll
     has_settled = board.is_steady(now_ms) and device.debouncer.page == reading
-    if pending.is_empty() and has_settled and is_silent {
+    if applied == events.size and has_settled and is_silent {
       return Performance { passages, frames: frame }
     }
 
@@ -60,11 +127,66 @@ pub fn run(tables: Tables, format: wav.Format, timing: Timing, events: [Event]) 
   }
 }
 
+proof fn in_millisecond(session: Session, ms: Int, start: Int, end: Int) {
+  require 0 <= ms and (start - 1) * 1000 < ms * session.rate <= start * 1000
+  require (end - 1) * 1000 < (ms + 1) * session.rate <= end * 1000
+  claim start < end and every frame in start..end { session.ms_of(frame) == ms }
+}
+
+// Logs what the device plays from frame `start` to the next poll, and returns where its sound ends.
+fn play_until(
+  edit device: Device,
+  tables: Tables,
+  edit passages: List<Passage>,
+  start: Size,
+  next_poll: Size,
+  session: ProofOnly<Session>,
+) -> Size {
+  spec ms = session.ms_of(start)
+  proved require device.narrator.pages == tables.pages and session.pages == tables.pages
+  proved require start < next_poll
+    and every frame in start..next_poll { session.ms_of(frame) == ms }
+  proved require bookmark_of(device.narrator) == session.steer(session.bookmark(start), ms)
+  proved require are_in_step(tables.pages, passages) and is_heard_in(session, passages, start)
+  claim device.narrator.pages == tables.pages and identical(device.debouncer, old device.debouncer)
+  claim bookmark_of(device.narrator) == session.bookmark(next_poll)
+  claim are_in_step(tables.pages, passages) and is_heard_in(session, passages, result)
+  claim start <= result <= next_poll and is_pause(session, result, next_poll)
+  claim every frame in start..result { not session.is_silent(frame) }
+
+  var end = start
+  while end < next_poll {
+    invariant start <= end <= next_poll
+    invariant device.narrator.pages == tables.pages
+      and identical(device.debouncer, old device.debouncer)
+    invariant bookmark_of(device.narrator) == session.steer(session.bookmark(end), ms)
+    invariant end == start or bookmark_of(device.narrator) == session.bookmark(end)
+    invariant are_in_step(tables.pages, passages) and is_heard_in(session, passages, end)
+    invariant every frame in start..end { not session.is_silent(frame) }
+
+    burst = device.play(tables, next_poll - end) else {
+      proof stays_silent(session, end, next_poll)
+      break
+    }
+
+    spec offset = burst.address - recording_at(tables.pages, burst.place).address
+    prove session.plays(end, burst.place, offset)
+    proof keeps_playing(session, end, end + burst.frames, burst.place, offset)
+    prove session.plays(end + burst.frames - 1, burst.place, offset + burst.frames - 1)
+    log(edit passages, Passage { at: end, burst }, session)
+    end += burst.frames
+  }
+
+  end
+}
+
 // Joins a passage to the last one if it just carries on, so a word takes one entry however long it
 // is.
-fn log(edit passages: List<Passage>, next: Passage, pages: ProofOnly<List<Page>>) {
-  proved require are_in_step(pages, passages) and is_in_step(pages, next.burst)
-  claim are_in_step(pages, passages)
+fn log(edit passages: List<Passage>, next: Passage, session: ProofOnly<Session>) {
+  proved require are_in_step(session.pages, passages) and is_in_step(session.pages, next.burst)
+  proved require is_heard_in(session, passages, next.at) and is_played(session, next)
+  claim are_in_step(session.pages, passages)
+  claim is_heard_in(session, passages, next.at + next.burst.frames)
 
   if edit passages.last() is some(last) and carries_on(last, next) {
     last.burst.frames += next.burst.frames

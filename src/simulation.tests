@@ -52,6 +52,18 @@ test "there's one passage for each word and each pause" {
     == [(3, -1), (4, 0), (6, 1), (8, -1), (9, 0)]
 }
 
+test "a switch and a turn still work after more than an hour" {
+  set_time_limit(120s)
+  performance = perform("4200000 turn 1\n4200011 language Yoruba\n4200013 turn 2")
+  sound = small_book().sound
+  late = performance.passages.map(passage => {
+    "{passage.at - 4_200_000}{sound[passage.burst.address..][..passage.burst.frames].utf8_lossy()}"
+  })
+
+  expect late.join(" ") == "3a 4bc 6de 8f 9gh 11G 12HI 16M 17NO"
+  expect performance.frames == 4_200_019
+}
+
 test "a run that outlasts a WAV file fails" {
   fastest = wav.Format { rate: 0xffff_ffff, channels: 1, depth: 1 }
   events = [Event { at_ms: 0, action: :turn(0, 0) }]
