@@ -1,0 +1,79 @@
+// The inductions behind rules.stet.
+part of rules
+
+// While a page stays open and silent, its bookmark stays on the last frame that was heard.
+proof fn silence_keeps_the_place(
+  session: Session,
+  last: Int,
+  place: Place,
+  offset: Int,
+  frame: Int,
+) {
+  require 0 <= last < frame
+    and has_place(session.pages, place)
+    and session.plays(last, place, offset)
+  require every between in last + 1..frame { session.is_silent(between) }
+  require every since in last..frame { session.page_at(session.ms_of(since)) == place.page }
+  claim session.bookmark(frame) == session.bookmark(last + 1)
+  decreases frame - last
+
+  if frame > last + 1 {
+    silence_keeps_the_place(session, last, place, offset, frame - 1)
+    prove session.is_silent(frame - 1)
+    prove session.page_at(session.ms_of(frame - 1)) == place.page
+  }
+}
+
+proof fn sums_grow(lengths: [Int]) {
+  require every length in lengths { length > 0 }
+  claim every j in 0..=lengths.size {
+    every i in 0..j { lengths[..i].sum() + lengths[i] <= lengths[..j].sum() }
+  }
+
+  claim every i in 0..lengths.size { lengths[..i].sum() + lengths[i] <= lengths.sum() }
+}
+
+// The bookmark is as many frames into the page as have gone by since it opened, or at its end.
+proof fn keeps_time(session: Session, top: Place, start: Int, frame: Int) {
+  require is_left_alone(session, top, start, frame)
+
+  spec lengths = lengths_at(session, top)
+  spec after = session.bookmark(frame + 1)
+  claim session.is_silent(frame) == (frame - start >= lengths.sum())
+  claim after.page == top.page and after.language == top.language
+  claim if lengths.is_empty() {
+    after.sentence == 0 and after.frames_played == 0
+  } else {
+    0 <= after.sentence < lengths.size
+      and 0 < after.frames_played <= lengths[after.sentence]
+      and lengths[..after.sentence].sum() + after.frames_played
+        == min(frame + 1 - start, lengths.sum())
+  }
+
+  decreases frame - start
+
+  sums_grow(lengths)
+  prove session.page_at(session.ms_of(frame)) == top.page
+    and session.language_at(session.ms_of(frame)) == top.language
+  before = session.steer(session.bookmark(frame), session.ms_of(frame))
+  if frame > start {
+    keeps_time(session, top, start, frame - 1)
+    prove before == session.bookmark(frame)
+  } else {
+    prove session.bookmark(frame).page != top.page
+    prove before.sentence == 0 and before.frames_played == 0
+  }
+
+  prove after == before.advance(session.pages)
+  prove before.sentence_count(session.pages) == lengths.size
+  if lengths.is_empty() { return }
+  prove before.length(session.pages) == lengths[before.sentence]
+  prove lengths[..before.sentence + 1].sum()
+    == lengths[..before.sentence].sum() + lengths[before.sentence]
+  prove lengths[..lengths.size].sum() == lengths.sum()
+}
+
+proof fn is_steady(events: [Event], page_count: Size, ms: Int) {
+  require ms >= inputs.steady_from(events)
+  claim inputs.reading_after(events, page_count, ms) == inputs.steady_reading(events, page_count)
+}

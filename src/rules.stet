@@ -1,0 +1,100 @@
+// What must never go wrong for a child, stated without the steps that session.stet takes. A run is
+// proved to play just what its Session does, so these hold of every run.
+part proofs/rules
+
+import ./book { Place, has_place }
+import ./inputs
+import ./script { Event }
+import ./sensors { ignores_later_readings, is_open_while_stopped_on, is_stopped_on }
+import ./session { Session }
+
+// A page that's merely flipped past, or has been left, is never heard, and nor is the language that
+// the switch isn't set to.
+pub proof fn only_the_open_page_is_heard(session: Session, frame: Int, place: Place, offset: Int) {
+  require frame >= 0 and session.plays(frame, place, offset)
+
+  spec ms = session.ms_of(frame)
+  claim is_stopped_on(session.readings(ms + 1), session.timing, place.page, ms + 1)
+  claim place.language == session.language_at(ms)
+
+  is_open_while_stopped_on(session.readings(ms + 1), session.timing, place.page, ms + 1)
+}
+
+// After a switch, the very next frame starts the match of the last sentence that was heard, even if
+// the page had ended, and whatever the sensors did while it stayed open.
+pub proof fn a_switch_resumes_at_the_match(
+  session: Session,
+  last: Int,
+  place: Place,
+  offset: Int,
+  frame: Int,
+) {
+  require 0 <= last < frame
+    and has_place(session.pages, place)
+    and session.plays(last, place, offset)
+  require every between in last + 1..frame { session.is_silent(between) }
+  require every since in last..=frame { session.page_at(session.ms_of(since)) == place.page }
+
+  spec language = session.language_at(session.ms_of(frame))
+
+  require language != place.language
+
+  claim session.plays(frame, Place { ..place, language }, 0)
+
+  silence_keeps_the_place(session, last, place, offset, frame)
+}
+
+// A page that opens at frame `start` and is left alone is read once, in order and with no gaps. So
+// what's heard depends only on the time since then.
+pub proof fn an_open_page_is_read_once(session: Session, top: Place, start: Int, frame: Int) {
+  require is_left_alone(session, top, start, frame)
+
+  spec lengths = lengths_at(session, top)
+  claim session.is_silent(frame) == (frame - start >= lengths.sum())
+  claim every sentence in 0..lengths.size {
+    offset = frame - start - lengths[..sentence].sum()
+    if 0 <= offset < lengths[sentence] { session.plays(frame, Place { ..top, sentence }, offset) }
+  }
+
+  keeps_time(session, top, start, frame)
+  sums_grow(lengths)
+}
+
+// The page opened at frame `start`, and neither it nor the language has changed by `frame`.
+spec fn is_left_alone(session: Session, top: Place, start: Int, frame: Int) -> Bool {
+  0 <= start <= frame
+    and top.page < session.pages.size
+    and (start == 0 or session.page_at(session.ms_of(start - 1)) != top.page)
+    and every since in start..=frame {
+      session.page_at(session.ms_of(since)) == top.page
+        and session.language_at(session.ms_of(since)) == top.language
+    }
+}
+
+// The length in frames of each sentence on a page.
+spec fn lengths_at(session: Session, top: Place) -> [Int] {
+  claim every length in result { length > 0 }
+
+  page = session.pages.get(top.page) else return []
+  page.sentences.map(sentence => Int(sentence.recording(top.language).frames))
+}
+
+// Ending a run loses nothing, as the book would have stayed silent.
+pub proof fn nothing_follows_the_end(session: Session, end: Int, frame: Int) {
+  require 0 <= end <= frame and session.is_over(end)
+  claim session.is_over(frame)
+  decreases frame - end
+
+  if frame == end { return }
+  nothing_follows_the_end(session, end, frame - 1)
+  before = session.ms_of(frame - 1)
+  ms = session.ms_of(frame)
+  prove before <= ms <= before + 1
+  if ms == before { return }
+  prove session.events_by(before) == session.events and session.events_by(ms) == session.events
+  is_steady(session.events, session.pages.size, before)
+  is_steady(session.events, session.pages.size, ms)
+  prove session.reading_at(ms) == session.reading_at(before)
+  ignores_later_readings(session.readings(ms), session.readings(ms + 1), session.timing, ms)
+  prove session.page_at(ms) == session.page_at(before)
+}
