@@ -78,7 +78,7 @@ fn read_script(options: Options, source: Book) -> List<script.Event> fails Failu
 }
 
 fn write_outputs(sound: Path, source: Book, performance: Performance) {
-  io.save_with(sound, add => output.write_sound(source, performance, add))
+  io.save_with(sound, add => { _ = output.write_sound(source, performance, add) })
   io.with_stdout(add => output.write_timeline(source, performance, add))
 }
 

@@ -244,7 +244,7 @@ test "the sound and the timeline match the model" (
   performance = simulation.run(Tables(source.pages), source.format, timing, events)
 
   var sound = List<u8>(), timeline = List<u8>()
-  output.write_sound(source, performance, piece => sound.extend(piece))
+  _ = output.write_sound(source, performance, piece => sound.extend(piece))
   output.write_timeline(source, performance, piece => timeline.extend(piece))
 
   played = model(story, moves, settle, release)

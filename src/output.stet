@@ -1,30 +1,97 @@
 // Writes a performance as a WAV file and as a timeline, a piece at a time.
 import ./book { Book }
-import ./simulation { Performance }
+import ./narrator { Burst }
+import ./simulation { Passage, Performance, end_of }
+import ./wav
 
 const timeline_heading =
   "on_ms\toff_ms\ton_frame\toff_frame\tpage\tsentence\tword\tlanguage\ttext\n"
 
-pub fn write_sound<E>(source: Book, performance: Performance, add: fn([u8]) fails E) {
-  format = source.format
-  frame_size = format.frame_size()
-  silence = [format.silent_byte(); 4096]
-  add(format.header(performance.frames))
+// Every byte that has gone through `put`.
+type Written = ProofOnly<List<u8>>
 
-  var frame = 0
-  for passage in performance.passages {
-    write_repeated(silence, (passage.at - frame) * frame_size, add)
-    add(source.sound[passage.burst.address * frame_size..][..passage.burst.frames * frame_size])
+spec fn silence_of(format: wav.Format, frames: Int) -> [u8] {
+  opaque
+
+  size = max(frames, 0) * (format.channels * format.depth)
+  repeated_byte(if format.depth == 1 { 128 } else { 0 }, size)
+}
+
+spec fn frames_of(source: Book, burst: Burst) -> [u8] {
+  opaque
+
+  size = source.format.channels * source.format.depth
+  start = min(burst.address * size, source.sound.size)
+  source.sound[start..min(start + burst.frames * size, source.sound.size)]
+}
+
+// The sound of the first `count` passages, each after the silence that puts it at its own time.
+spec fn sound_of(source: Book, passages: [Passage], count: Int) -> [u8] {
+  decreases max(count, 0)
+
+  passage = passages.get(count - 1) else return []
+  pause = silence_of(source.format, passage.at - end_of(passages, count - 1))
+  sound_of(source, passages, count - 1) + pause + frames_of(source, passage.burst)
+}
+
+pub fn write_sound<E>(source: Book, performance: Performance, add: fn([u8]) fails E) -> Written {
+  claim if succeeds {
+    passages = performance.passages
+    result
+      == source.format.header(performance.frames)
+        + sound_of(source, passages, passages.size)
+        + silence_of(source.format, performance.frames - end_of(passages, passages.size))
+        + source.format.padding(performance.frames)
+  }
+
+  header = source.format.header(performance.frames)
+  var written: Written = proof_only([]), frame = 0
+  put(header, edit written, add)
+
+  for index, passage in performance.passages {
+    invariant frame == end_of(performance.passages, index)
+    invariant written == header + sound_of(source, performance.passages, index)
+
+    write_silence(source.format, passage.at - frame, edit written, add)
+    write_burst(source, passage.burst, edit written, add)
     frame = passage.end()
   }
 
-  write_repeated(silence, (performance.frames - frame) * frame_size, add)
-  add(format.padding(performance.frames))
+  write_silence(source.format, performance.frames - frame, edit written, add)
+  put(source.format.padding(performance.frames), edit written, add)
+  written
 }
 
-fn write_repeated<E>(block: [u8], size: Size, add: fn([u8]) fails E) {
-  for _ in 0..size / block.size { add(block) }
-  add(block[..size % block.size])
+fn write_burst<E>(source: Book, burst: Burst, edit written: Written, add: fn([u8]) fails E) {
+  claim if succeeds { written == old written + frames_of(source, burst) }
+
+  size = source.format.frame_size()
+  put(source.sound[burst.address * size..][..burst.frames * size], edit written, add)
+}
+
+fn write_silence<E>(
+  format: wav.Format,
+  frames: Size,
+  edit written: Written,
+  add: fn([u8]) fails E,
+) {
+  claim if succeeds { written == old written + silence_of(format, frames) }
+
+  block = [format.silent_byte(); 4096]
+  size = frames * format.frame_size()
+  for count in 0..size / block.size {
+    invariant written == old written + repeated_byte(block[0], count * block.size)
+
+    put(block, edit written, add)
+  }
+
+  put(block[..size % block.size], edit written, add)
+}
+
+// All of the sound has to go through here, as a proof can't see a direct call of `add`.
+fn put<E>(piece: [u8], edit written: Written, add: fn([u8]) fails E) {
+  add(piece)
+  written = proof_only(written + piece)
 }
 
 // Writes a line of tab-separated values for each time that a word is lit.

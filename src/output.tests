@@ -1,6 +1,4 @@
 import ./helpers { one_per_ms, small_book, wav_file }
-import ./narrator { Burst }
-import ./simulation { Passage }
 
 // A pause, and then the start of "Ìjàpá", with silence before and after.
 fn cut_off_word() -> Performance {
@@ -12,8 +10,28 @@ fn cut_off_word() -> Performance {
 
 test "the sound has silence wherever nothing plays" {
   var file = List<u8>()
-  write_sound(small_book(), cut_off_word(), piece => file.extend(piece))
+  _ = write_sound(small_book(), cut_off_word(), piece => file.extend(piece))
   expect file == wav_file(one_per_ms, concat([List.filled(5000, u8(128)), "GHI", [128, 128]]))
+}
+
+test "a frame is written whole, with the right silence, in every format" {
+  format = wav.Format { rate: 8000, channels: each(1, 2, 6), depth: each(1, 2, 3, 4) }
+  size = format.channels * format.depth
+  sound = List.filled_by(31 * size, i => u8(i % 100 + 1))
+  var file = List<u8>()
+  _ = write_sound(
+    Book { ..small_book(), format, sound },
+    cut_off_word(),
+    piece => file.extend(piece),
+  )
+
+  quiet: u8 = if format.depth == 1 { 128 } else { 0 }
+  played = sound[14 * size..17 * size]
+  expect file == wav_file(format, concat([
+    List.filled(5000 * size, quiet),
+    played,
+    List.filled(2 * size, quiet),
+  ]))
 }
 
 test "the timeline has only the words, counted from 1" {
