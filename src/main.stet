@@ -79,7 +79,7 @@ fn read_script(options: Options, source: Book) -> List<script.Event> fails Failu
 
 fn write_outputs(sound: Path, source: Book, performance: Performance) {
   io.save_with(sound, add => { _ = output.write_sound(source, performance, add) })
-  io.with_stdout(add => output.write_timeline(source, performance, add))
+  io.with_stdout(add => { _ = output.write_timeline(source, performance, add) })
 }
 
 fn report_memory(source: Book, tables: Tables, timing: sensors.Timing) {

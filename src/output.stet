@@ -1,5 +1,5 @@
 // Writes a performance as a WAV file and as a timeline, a piece at a time.
-import ./book { Book }
+import ./book { Book, has_place, recording_at }
 import ./narrator { Burst }
 import ./simulation { Passage, Performance, end_of }
 import ./wav
@@ -88,21 +88,57 @@ fn write_silence<E>(
   put(block[..size % block.size], edit written, add)
 }
 
-// All of the sound has to go through here, as a proof can't see a direct call of `add`.
-fn put<E>(piece: [u8], edit written: Written, add: fn([u8]) fails E) {
-  add(piece)
-  written = proof_only(written + piece)
+// A passage's line in the timeline, which it only has if a word is lit.
+spec fn row_of(source: Book, passage: Passage) -> [u8] {
+  opaque
+
+  word = passage.burst.lit_word else return []
+  place = passage.burst.place
+  if not has_place(source.pages, place) { return [] }
+  lit = recording_at(source.pages, place).words.get(word) else return []
+  (on, off) = (passage.at, passage.at + passage.burst.frames)
+  language = if place.language is :first { source.languages.first } else { source.languages.second }
+  "{on * 1000 / source.format.rate}\t{off * 1000 / source.format.rate}\t".bytes
+    + "{on}\t{off}\t{place.page + 1}\t{place.sentence + 1}\t{word + 1}\t".bytes
+    + "{language}\t{lit.text}\n".bytes
 }
 
 // Writes a line of tab-separated values for each time that a word is lit.
-pub fn write_timeline<E>(source: Book, performance: Performance, add: fn([u8]) fails E) {
-  add(timeline_heading)
-  for passage in performance.passages {
-    word = passage.burst.lit_word else continue
-    place = passage.burst.place
-    recording = source.pages[place.page].sentences[place.sentence].recording(place.language)
-    add("{source.format.ms_at(passage.at)}\t{source.format.ms_at(passage.end())}\t")
-    add("{passage.at}\t{passage.end()}\t{place.page + 1}\t{place.sentence + 1}\t{word + 1}\t")
-    add("{source.languages.name(place.language)}\t{recording.words[word].text}\n")
+pub fn write_timeline<E>(source: Book, performance: Performance, add: fn([u8]) fails E) -> Written {
+  claim if succeeds {
+    result
+      == timeline_heading.bytes + performance.passages.flat_map(passage => row_of(source, passage))
   }
+
+  var written: Written = proof_only([])
+  put(timeline_heading, edit written, add)
+  for index, passage in performance.passages {
+    invariant written
+      == timeline_heading.bytes
+        + performance.passages[..index].flat_map(done => row_of(source, done))
+
+    write_row(source, passage, edit written, add)
+  }
+
+  written
+}
+
+fn write_row<E>(source: Book, passage: Passage, edit written: Written, add: fn([u8]) fails E) {
+  claim if succeeds { written == old written + row_of(source, passage) }
+
+  word = passage.burst.lit_word else return
+  place = passage.burst.place
+  recording = source.pages[place.page].sentences[place.sentence].recording(place.language)
+  times = "{source.format.ms_at(passage.at)}\t{source.format.ms_at(passage.end())}\t"
+  numbers = "{passage.at}\t{passage.end()}\t{place.page + 1}\t{place.sentence + 1}\t{word + 1}\t"
+  label = "{source.languages.name(place.language)}\t{recording.words[word].text}\n"
+  put(times, edit written, add)
+  put(numbers, edit written, add)
+  put(label, edit written, add)
+}
+
+// All output has to go through here, as a proof can't see a direct call of `add`.
+fn put<E>(piece: [u8], edit written: Written, add: fn([u8]) fails E) {
+  add(piece)
+  written = proof_only(written + piece)
 }

@@ -36,6 +36,19 @@ test "a frame is written whole, with the right silence, in every format" {
 
 test "the timeline has only the words, counted from 1" {
   var file = List<u8>()
-  write_timeline(small_book(), cut_off_word(), piece => file.extend(piece))
+  _ = write_timeline(small_book(), cut_off_word(), piece => file.extend(piece))
   expect file.utf8_lossy() == timeline_heading + "5001\t5003\t5001\t5003\t1\t2\t1\tYoruba\tÌjàpá\n"
+}
+
+test "a word at the very end of the longest WAV file has its row" {
+  place = book.Place { page: 3, sentence: 0, language: :first }
+  last = Passage { at: 4_294_967_255, burst: Burst { place, address: 26, frames: 3, lit_word: 0 } }
+  var file = List<u8>()
+  _ = write_timeline(
+    small_book(),
+    Performance { passages: [last], frames: last.end() },
+    piece => file.extend(piece),
+  )
+  expect file.utf8_lossy().lines()[1].replace("\t", " ")
+    == "4294967255 4294967258 4294967255 4294967258 4 1 1 English End"
 }

@@ -57,6 +57,8 @@ pub fn Format.frame_at(self, ms: Size) -> Size? {
 
 // Returns the millisecond in which a frame starts.
 pub fn Format.ms_at(self, frame: Size) -> Size {
+  claim result == frame * 1000 / @rate
+
   frame / @rate * 1000 + frame % @rate * 1000 / @rate
 }
 
