@@ -13,7 +13,8 @@ import ./manuscript
 import ./output
 import ./script
 import ./sensors
-import ./simulation { Performance }
+import ./session { Session }
+import ./simulation { Performance, is_whole_run }
 
 // Plays a bilingual sound book as a child turns its pages, and prints a timeline of lit words.
 data Options {
@@ -41,6 +42,9 @@ fn mistake_in(file: Str, mistake: Mistake) -> Failure {
 
 // Every input is read here, so none of them can be the file that the sound will replace.
 fn read_input(path: Path, options: Options) -> List<u8> fails Failure {
+  claim never uses files except [files.read]
+  claim before io.read(input, _) { io.is_same_file(input, options.sound.path()) returned false }
+
   {
     if io.is_same_file(path, options.sound.path()) {
       fail Failure.bad_path("--sound would overwrite {options.sound.text()}, which is an input")
@@ -78,6 +82,14 @@ fn read_script(options: Options, source: Book) -> List<script.Event> fails Failu
 }
 
 fn write_outputs(sound: Path, source: Book, performance: Performance) {
+  // The sound is only ever replaced whole, and the timeline waits until it has been.
+  claim never uses files except [io.save_with]
+  claim before io.save_with(path, _, _) { path == sound }
+  claim before io.with_stdout(_) { io.save_with returned _ }
+  claim if succeeds {
+    output.write_sound returned _ and output.write_timeline returned _
+  }
+
   io.save_with(sound, add => { _ = output.write_sound(source, performance, add) })
   io.with_stdout(add => { _ = output.write_timeline(source, performance, add) })
 }
@@ -88,7 +100,26 @@ fn report_memory(source: Book, tables: Tables, timing: sensors.Timing) {
   io.print_error("The book needs {rom}, and {working} bytes of working memory.")
 }
 
+spec fn session_of(options: Options, source: Book, events: [script.Event]) -> Session {
+  timing = sensors.Timing { settle_ms: options.settle, release_ms: options.release }
+  Session { pages: source.pages, rate: source.format.rate, timing, events }
+}
+
 fn run(options: Options) fails Failure {
+  claim never uses files except [read_input, Path.resolve_inside, write_outputs]
+  claim before read_input(_, reading_for) { reading_for == options }
+
+  // Nothing is written until both inputs have been read, and then it's just what they call for.
+  claim before write_outputs(sound, written, played) {
+    sound == options.sound.path()
+      and read_book(options) returned written
+      and any read_script(given, _) returned listed {
+        given == options and is_whole_run(session_of(options, written, listed), played)
+      }
+  }
+
+  claim if succeeds { write_outputs returned _ }
+
   source = read_book(options)
   events = read_script(options, source)
   tables = Tables(source.pages)
@@ -110,6 +141,8 @@ fn report_error(exit_code: u8, message: Str) -> u8 {
 }
 
 fn main() -> u8 {
+  claim never uses files except [run]
+
   options = cli.read<Options>("talking-book") catch e { return cli.report(e) }
   run(options) catch failure {
     return match failure {

@@ -19,12 +19,21 @@ pub data TooLong {}
 
 pub fn Passage.end(self) -> Size { @at + @burst.frames }
 
+// Every frame is the one that the script calls for, from the right page in the right language, and
+// with its own word lit. The sound ends just when the run is over.
+pub spec fn is_whole_run(session: Session, performance: Performance) -> Bool {
+  is_heard_in(session, performance.passages, performance.frames)
+    and are_in_step(session.pages, performance.passages)
+    and session.is_over(performance.frames)
+    and goes_on_until(session, performance.frames)
+}
+
 spec fn are_in_step(pages: [Page], passages: [Passage]) -> Bool {
   every passage in passages { is_in_step(pages, passage.burst) }
 }
 
 // Whether these passages, with silence around them, are the first `frames` frames of a session.
-pub spec fn is_heard_in(session: Session, passages: [Passage], frames: Int) -> Bool {
+spec fn is_heard_in(session: Session, passages: [Passage], frames: Int) -> Bool {
   is_pause(session, end_of(passages, passages.size), frames) and every i, passage in passages {
     is_pause(session, end_of(passages, i), passage.at) and is_played(session, passage)
   }
@@ -69,17 +78,12 @@ pub fn run(tables: Tables, format: wav.Format, timing: Timing, events: [Event]) 
     fails TooLong {
   proved require is_playable(events, tables.pages.size)
   spec session = Session { pages: tables.pages, rate: format.rate, timing, events }
-  claim if succeeds { are_in_step(tables.pages, result.passages) }
-
-  // Every frame is the one that the script calls for, from the right page in the right language.
-  claim if succeeds { is_heard_in(session, result.passages, result.frames) }
-
-  // The run ends just when it's over, and only fails if that's not before a WAV file's last ms.
   claim if succeeds {
-    session.is_over(result.frames)
-      and goes_on_until(session, result.frames)
-      and result.frames <= format.max_frames()
-  } else {
+    is_whole_run(session, result) and result.frames <= format.max_frames()
+  }
+
+  // It only fails if the run isn't over before a WAV file's last millisecond.
+  claim if fails {
     goes_on_until(session, format.max_frames() - format.rate / 1000)
   }
 
@@ -118,6 +122,15 @@ pub fn run(tables: Tables, format: wav.Format, timing: Timing, events: [Event]) 
 
     is_silent = frame < next_poll
     has_settled = board.is_steady(now_ms) and device.debouncer.page == reading
+
+    // These steps only make the proof quicker.
+    prove (applied == events.size) == every event in events { event.at_ms <= now_ms }
+    prove session.page_at(now_ms) == device.debouncer.page and session.reading_at(now_ms) == reading
+    prove goes_on_until(session, frame)
+    prove if is_silent {
+      session.is_over(frame) == (applied == events.size and has_settled)
+    }
+
     if applied == events.size and has_settled and is_silent {
       return Performance { passages, frames: frame }
     }

@@ -35,9 +35,12 @@ with wave.open("out.wav") as sound:
     assert sound.readframes(8800) == b"\0\0" * 3192 + b"hi" * 1608 + b"SA" * 4000
 END
 
-# A link to a sample is still that sample.
+# A link to a sample, of either kind, is still that sample.
 ln -s story/hello.wav link.wav
-code=0
-"$PROGRAM" story turns.txt --sound link.wav 2> error || code=$?
-test "$code" = 2
-grep -q 'which is an input' error
+ln story/sannu.wav hard.wav
+for sound in link.wav hard.wav; do
+  code=0
+  "$PROGRAM" story turns.txt --sound "$sound" 2> error || code=$?
+  test "$code" = 2
+  grep -q 'which is an input' error
+done
