@@ -25,6 +25,8 @@ pub fn Lines.new(text: Str) -> Lines {
   Lines { unread }
 }
 
+pub spec fn Lines.count_left(self) -> Int { @unread.size }
+
 pub fn Lines.next(edit self) -> Line? { @unread.pop_front() }
 
 // If the next line starts with this keyword, returns the rest of it.

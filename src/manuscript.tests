@@ -44,9 +44,72 @@ test "positions are in frames, and a sample needs no words" {
   expect recording.words == [Word { text: "Gbam!", start: 23, end: 89 }]
 }
 
+// Each sample has bytes of its own, and all have the same name in different folders.
+fn numbered_sound(number: Int) -> List<u8> {
+  frames = if number == 0 { 70_000 } else { 300 + number }
+  List.filled_by(frames, frame => u8((frame + number) % 251))
+}
+
+// A recording's sample and its words, which are spread over the whole of it.
+fn numbered_recording(index: Int) -> (Int, List<Word>) {
+  number = index % 50
+  count = if index % 100 == 0 { 300 } else { index % 12 }
+  step = numbered_sound(number).size / max(count, 1)
+  (
+    number,
+    List.filled_by(count, i => Word {
+      text: "ọ̀rọ̀ {index} {i}",
+      start: i * step,
+      end: (i + 1) * step - i % 2,
+    }),
+  )
+}
+
+test "a large book, with refrains and a sample of over a minute, is read just as it was written" {
+  sentence_counts = [300, 0, 1, 20]
+  var text = "languages a b\n", index = 0
+  for page, count in sentence_counts {
+    text.add("page {page + 1}\n")
+    for _ in 0..count {
+      text.add("sentence\n")
+      for language in ["a", "b"] {
+        (number, words) = numbered_recording(index)
+        text.add("sample {language} {if number == 0 { "" } else { "{number}/" }}take.wav\n")
+        for word in words { text.add("{word.start} {word.end} {word.text}\n") }
+        index += 1
+      }
+    }
+  }
+
+  large = parse(text, name => wav_file(one_per_ms, numbered_sound(name.cut('/').0.to_int() else 0)))
+  expect large.pages.map(page => page.sentences.size) == [300, 0, 1, 20]
+  expect large.sound.size == List.filled_by(50, number => numbered_sound(number).size).sum()
+  recordings =
+    large.pages.flat_map(page => page.sentences.flat_map(both => [both.first, both.second]))
+  for i, recording in recordings {
+    (number, words) = numbered_recording(i)
+    expect recording.words == words
+    expect large.sound[recording.address..][..recording.frames] == numbered_sound(number)
+  }
+}
+
+test "samples that differ in any part of their format are refused" {
+  other = each(
+    wav.Format { ..stereo, rate: 44_100 },
+    wav.Format { ..stereo, channels: 1 },
+    wav.Format { ..stereo, depth: 1 },
+    wav.Format { ..stereo, channels: 1, depth: 4 },
+  )
+  text = "languages a b\npage 1\nsentence\nsample a x\nsample b y"
+  expect parse(
+    text,
+    name => wav_file(if name == "x" { stereo } else { other }, "abcd"),
+  ) fails Mistake { line_number: 5, .. }
+}
+
 test "mistakes in a book's outline" {
   expect mistake_in("") == "1: the book is empty"
-  expect mistake_in(each("page 1", "languages a", "languages a a"))
+  expect mistake_in(each("page 1", "languages a", "languages a a", "languages a b\u{1b}"))
     == `1: expected "languages" and two different names`
   expect mistake_in("languages a b c") == `1: didn't expect "c"`
   expect mistake_in("languages a b\npage 1") == "1: the book has no sentences"

@@ -26,8 +26,13 @@ pub spec fn is_inside(action: Action, page_count: Int) -> Bool {
 pub fn parse(text: Str, source: Book) -> List<Event> fails Mistake {
   claim if succeeds { is_playable(result, source.pages.size) }
 
+  // No line is dropped, however long the script is.
+  claim if succeeds { result.size == Lines(text).count_left() }
+
   var lines = Lines(text), events = List<Event>()
   while lines.next() is some(line) {
+    invariant events.size + lines.count_left() == Lines(text).count_left()
+
     event = parse_event(line, source)
     if events.last() is some(last) and event.at_ms < last.at_ms {
       fail line.mistake("the time is earlier than the one above it")

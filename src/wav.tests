@@ -18,6 +18,17 @@ test "what's written reads back, and has an even size" {
   expect file.size % 2 == 0 and file.load_le32(4) == file.size - 8
 }
 
+test "the longest file's sizes fit in its header, and one more frame's wouldn't" {
+  format = Format { rate: 8000, channels: each(1, 2, 3), depth: each(1, 2, 3, 4) }
+  frames = format.max_frames()
+  size = frames * format.channels * format.depth
+  header = format.header(frames)
+  expect header.load_le32(40) == size
+  expect header.load_le32(4) == header.size - 8 + size + format.padding(frames).size
+  longer = size + format.channels * format.depth
+  expect header.size - 8 + longer + longer % 2 > 0xffff_ffff
+}
+
 test "other chunks are skipped, with their padding" {
   file = wav_file(one_per_ms, "abc")
   notes = concat(["LIST", [3, 0, 0, 0], "xyz", [0]])

@@ -1,5 +1,8 @@
 #!/usr/bin/env python3
-"""Plays an hour of a 300-page book, and checks every lit word against the sound that was written."""
+"""Plays an hour of a 300-page book, and checks every lit word against the sound that was written.
+
+Then opens each page in turn by its own sensor.
+"""
 import os
 import random
 import subprocess
@@ -66,3 +69,18 @@ for row in timeline.splitlines()[1:]:
 
 assert rebuilt == sound
 assert heard == stopped_on
+
+# Each page is heard from when it settles until it's released, in the language that was set for it.
+expected = []
+with open("sensors.txt", "w") as script:
+    for page in range(1, PAGES + 1):
+        now, language = page * 1000, LANGUAGES[page % 2]
+        print(now, "language", language, file=script)
+        print(now, "sensor", page, "on", file=script)
+        print(now + 450, "sensor", page, "off", file=script)
+        on, off = now + 399, now + 499
+        expected.append([on, off, on * RATE // 1000, off * RATE // 1000, page, 1, 1, language, "word"])
+
+command[2] = "sensors.txt"
+timeline = subprocess.run(command, check=True, stdout=subprocess.PIPE, text=True).stdout
+assert timeline.splitlines()[1:] == ["\t".join(map(str, row)) for row in expected]
