@@ -1,7 +1,7 @@
 // The simulated hardware: a sensor for each page, and a slide switch for the language.
 import ./book { Language }
 import ./inputs { language_after, reading_after, steady_from, steady_reading }
-import ./script { Event }
+import ./script { Event, is_inside }
 import ./sensors { Reading }
 
 const swing_ms = 3
@@ -37,6 +37,7 @@ pub fn Board.new(page_count: Size) -> Board {
 }
 
 pub fn Board.apply(edit self, event: Event) {
+  proved require is_inside(event.action, @levels.size)
   claim @levels.size == old @levels.size and @events == old @events + [event]
 
   @events = proof_only(@events + [event])

@@ -12,7 +12,7 @@ pub type Recording {
   pub readonly address: Size,
   pub readonly frames: Size,
   pub readonly words: List<Word> = [],
-} where frames > 0
+} where frames > 0 and Size.of(address + frames) is not none
   claim every word in @words { word.end <= @frames }
 
   // Words are in order, and no two are heard at once.
@@ -34,7 +34,7 @@ pub data Place { page: Size, sentence: Size, language: Language }
 pub type Misplaced = overlaps | past_the_end
 
 pub fn Recording.new(address: Size, frames: Size) -> Recording {
-  require frames > 0
+  require frames > 0 and Size.of(address + frames) is not none
 
   Recording { address, frames }
 }

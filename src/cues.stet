@@ -138,7 +138,11 @@ pub fn Tables.byte_size(self) -> Int {
   @first_sentences.byte_size() + @first.byte_size() + @second.byte_size()
 }
 
-fn Tables.row(self, place: Place) -> Int { @first_sentences.get(place.page) + place.sentence }
+fn Tables.row(self, place: Place) -> Int {
+  proved require has_place(@pages, place)
+
+  @first_sentences.get(place.page) + place.sentence
+}
 
 fn Tables.track(self, language: Language) -> read Track {
   match language {

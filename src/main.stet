@@ -87,7 +87,8 @@ fn write_outputs(sound: Path, source: Book, performance: Performance) {
   claim before io.save_with(path, _, _) { path == sound }
   claim before io.with_stdout(_) { io.save_with returned _ }
   claim if succeeds {
-    output.write_sound returned _ and output.write_timeline returned _
+    output.write_sound(source, performance, _) returned _
+      and output.write_timeline(source, performance, _) returned _
   }
 
   io.save_with(sound, add => { _ = output.write_sound(source, performance, add) })

@@ -36,6 +36,7 @@ pub fn Column.get(self, index: Int) -> Size {
   claim result == @numbers[index]
 
   bit = index * @width
+  prove holds(@words, bit, @width, @numbers[index])
   Int(field(@words[bit / 64], @words[bit / 64 + 1], bit % 64, @width))
 }
 

@@ -77,6 +77,9 @@ spec fn bookmark_of(narrator: Narrator) -> Bookmark {
 pub fn run(tables: Tables, format: wav.Format, timing: Timing, events: [Event]) -> Performance
     fails TooLong {
   proved require is_playable(events, tables.pages.size)
+  claim terminates
+  claim never panics
+
   spec session = Session { pages: tables.pages, rate: format.rate, timing, events }
   claim if succeeds {
     is_whole_run(session, result) and result.frames <= format.max_frames()
@@ -99,7 +102,8 @@ pub fn run(tables: Tables, format: wav.Format, timing: Timing, events: [Event]) 
       and device.debouncer.readings == session.readings(now_ms)
     invariant bookmark_of(device.narrator) == session.bookmark(frame)
     invariant are_in_step(tables.pages, passages) and is_heard_in(session, passages, frame)
-    invariant goes_on_until(session, frame)
+    invariant goes_on_until(session, frame) and frame <= format.max_frames()
+    decreases format.max_frames() - frame
 
     while events.get(applied) is some(event) and event.at_ms <= now_ms {
       invariant board.levels.size == tables.pages.size
