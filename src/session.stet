@@ -1,6 +1,6 @@
 // What a child should hear in each frame of a run, as README.md and NOTES.md tell it. This is only
 // for claims. It goes a frame at a time, and knows nothing of cue tables, counters or bursts.
-import ./book { Language, Page, Place, has_place, recording_at }
+import ./book { Language, Page, Place }
 import ./inputs
 import ./script { Event }
 import ./sensors { Reading, Timing }
@@ -107,37 +107,4 @@ pub spec fn Session.is_over(self, frame: Int) -> Bool {
     and (every event in @events { event.at_ms <= ms })
     and ms >= inputs.steady_from(@events)
     and @page_at(ms) == @reading_at(ms)
-}
-
-// Within a millisecond, a sentence that's playing carries on.
-pub proof fn keeps_playing(session: Session, start: Int, end: Int, place: Place, offset: Int) {
-  require 0 <= start < end and has_place(session.pages, place)
-  require every frame in start..end { session.ms_of(frame) == session.ms_of(start) }
-  require session.plays(start, place, offset)
-  require offset + end - start <= recording_at(session.pages, place).frames
-  claim every frame in start..end { session.plays(frame, place, offset + frame - start) }
-  decreases end - start
-
-  if end == start + 1 { return }
-  keeps_playing(session, start, end - 1, place, offset)
-  prove session.plays(end - 2, place, offset + end - 2 - start)
-  prove session.plays(end - 1, place, offset + end - 1 - start)
-}
-
-// Within a millisecond, so does silence.
-pub proof fn stays_silent(session: Session, start: Int, end: Int) {
-  require 0 <= start < end and session.is_silent(start)
-  require every frame in start..end { session.ms_of(frame) == session.ms_of(start) }
-  claim every frame in start..end { session.is_silent(frame) }
-  claim session.bookmark(end) == session.steer(session.bookmark(start), session.ms_of(start))
-  decreases end - start
-
-  if end > start + 1 { stays_silent(session, start, end - 1) }
-}
-
-// The events that are due are the first ones.
-pub proof fn due_in_order(events: [Event], ms: Int, count: Int) {
-  require 0 <= count <= events.size
-  require every i, event in events { (event.at_ms <= ms) == (i < count) }
-  claim events.filter(event => event.at_ms <= ms) == events[..count]
 }

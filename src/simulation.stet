@@ -1,12 +1,14 @@
 // Runs the firmware against a script, a millisecond at a time, and logs what it plays.
+part proofs/simulation
+
 import ./board { Board }
-import ./book { Page, has_place, recording_at }
+import ./book { Page, Place, has_place, recording_at }
 import ./cues { Tables }
 import ./device { Device }
 import ./narrator { Burst, Narrator, is_in_step }
 import ./script { Event, is_playable }
 import ./sensors { Timing }
-import ./session { Bookmark, Session, due_in_order, keeps_playing, stays_silent }
+import ./session { Bookmark, Session }
 import ./wav
 
 // A burst, and the frame of the output at which it starts.
@@ -144,12 +146,6 @@ pub fn run(tables: Tables, format: wav.Format, timing: Timing, events: [Event]) 
   }
 }
 
-proof fn in_millisecond(session: Session, ms: Int, start: Int, end: Int) {
-  require 0 <= ms and (start - 1) * 1000 < ms * session.rate <= start * 1000
-  require (end - 1) * 1000 < (ms + 1) * session.rate <= end * 1000
-  claim start < end and every frame in start..end { session.ms_of(frame) == ms }
-}
-
 // Logs what the device plays from frame `start` to the next poll, and returns where its sound ends.
 fn play_until(
   edit device: Device,
@@ -181,6 +177,7 @@ fn play_until(
     invariant are_in_step(tables.pages, passages) and is_heard_in(session, passages, end)
     invariant every frame in start..end { not session.is_silent(frame) }
 
+    proof finishes_with_its_bookmark(device.narrator)  // This only makes the proof quicker.
     burst = device.play(tables, next_poll - end) else {
       proof stays_silent(session, end, next_poll)
       break
