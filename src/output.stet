@@ -112,13 +112,7 @@ pub fn write_timeline<E>(source: Book, performance: Performance, add: fn([u8]) f
 
   var written: Written = proof_only([])
   put(timeline_heading, edit written, add)
-  for index, passage in performance.passages {
-    invariant written
-      == timeline_heading.bytes
-        + performance.passages[..index].flat_map(done => row_of(source, done))
-
-    write_row(source, passage, edit written, add)
-  }
+  for passage in performance.passages { write_row(source, passage, edit written, add) }
 
   written
 }

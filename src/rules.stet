@@ -57,7 +57,6 @@ pub proof fn an_open_page_is_read_once(session: Session, top: Place, start: Int,
   }
 
   keeps_time(session, top, start, frame)
-  sums_grow(lengths)
 }
 
 // The page opened at frame `start`, and neither it nor the language has changed by `frame`.
@@ -92,9 +91,7 @@ pub proof fn nothing_follows_the_end(session: Session, end: Int, frame: Int) {
   prove before <= ms <= before + 1
   if ms == before { return }
   prove session.events_by(before) == session.events and session.events_by(ms) == session.events
-  is_steady(session.events, session.pages.size, before)
   is_steady(session.events, session.pages.size, ms)
-  prove session.reading_at(ms) == session.reading_at(before)
   ignores_later_readings(session.readings(ms), session.readings(ms + 1), session.timing, ms)
   prove session.page_at(ms) == session.page_at(before)
 }

@@ -31,8 +31,6 @@ pub fn parse(text: Str, source: Book) -> List<Event> fails Mistake {
 
   var lines = Lines(text), events = List<Event>()
   while lines.next() is some(line) {
-    invariant events.size + lines.count_left() == Lines(text).count_left()
-
     event = parse_event(line, source)
     if events.last() is some(last) and event.at_ms < last.at_ms {
       fail line.mistake("the time is earlier than the one above it")

@@ -86,19 +86,6 @@ pub proof fn is_open_while_stopped_on(readings: [Reading], timing: Timing, page:
 
   if end == 0 { return }
   is_open_while_stopped_on(readings, timing, page, end - 1)
-  if has_settled(readings, timing, end) {
-    prove is_visit(readings, timing, page, end, end) == (readings[end - 1] == page)
-    prove every start in 1..=end {
-      if is_visit(readings, timing, page, start, end) { readings[end - 1] == page }
-    }
-  } else {
-    prove not is_visit(readings, timing, page, end, end)
-    prove every start in 1..end {
-      is_visit(readings, timing, page, start, end)
-        == (is_visit(readings, timing, page, start, end - 1)
-          and not is_gone(readings, page, timing.release_ms, end))
-    }
-  }
 }
 
 // What was open at one time doesn't depend on later readings.
@@ -148,7 +135,6 @@ pub fn Debouncer.poll(edit self, reading: Reading) {
     @page == old @page
   }
 
-  proof ignores_later_readings(@readings, @readings + [reading], @timing, @readings.size)
   @readings = proof_only(@readings + [reading])
   if reading != @latest {
     @latest = reading

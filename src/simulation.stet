@@ -170,12 +170,11 @@ fn play_until(
   var end = start
   while end < next_poll {
     invariant start <= end <= next_poll
-    invariant device.narrator.pages == tables.pages
-      and identical(device.debouncer, old device.debouncer)
     invariant bookmark_of(device.narrator) == session.steer(session.bookmark(end), ms)
     invariant end == start or bookmark_of(device.narrator) == session.bookmark(end)
+
+    // The log has all that's heard before `end`, and nothing else.
     invariant are_in_step(tables.pages, passages) and is_heard_in(session, passages, end)
-    invariant every frame in start..end { not session.is_silent(frame) }
 
     proof finishes_with_its_bookmark(device.narrator)  // This only makes the proof quicker.
     burst = device.play(tables, next_poll - end) else {
@@ -186,7 +185,6 @@ fn play_until(
     spec offset = burst.address - recording_at(tables.pages, burst.place).address
     prove session.plays(end, burst.place, offset)
     proof keeps_playing(session, end, end + burst.frames, burst.place, offset)
-    prove session.plays(end + burst.frames - 1, burst.place, offset + burst.frames - 1)
     log(edit passages, Passage { at: end, burst }, session)
     end += burst.frames
   }

@@ -19,8 +19,6 @@ proof fn silence_keeps_the_place(
 
   if frame > last + 1 {
     silence_keeps_the_place(session, last, place, offset, frame - 1)
-    prove session.is_silent(frame - 1)
-    prove session.page_at(session.ms_of(frame - 1)) == place.page
   }
 }
 
@@ -58,19 +56,14 @@ proof fn keeps_time(session: Session, top: Place, start: Int, frame: Int) {
   before = session.steer(session.bookmark(frame), session.ms_of(frame))
   if frame > start {
     keeps_time(session, top, start, frame - 1)
-    prove before == session.bookmark(frame)
   } else {
     prove session.bookmark(frame).page != top.page
     prove before.sentence == 0 and before.frames_played == 0
   }
 
   prove after == before.advance(session.pages)
-  prove before.sentence_count(session.pages) == lengths.size
   if lengths.is_empty() { return }
   prove before.length(session.pages) == lengths[before.sentence]
-  prove lengths[..before.sentence + 1].sum()
-    == lengths[..before.sentence].sum() + lengths[before.sentence]
-  prove lengths[..lengths.size].sum() == lengths.sum()
 }
 
 proof fn is_steady(events: [Event], page_count: Size, ms: Int) {

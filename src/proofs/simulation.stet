@@ -26,8 +26,6 @@ proof fn keeps_playing(session: Session, start: Int, end: Int, place: Place, off
 
   if end == start + 1 { return }
   keeps_playing(session, start, end - 1, place, offset)
-  prove session.plays(end - 2, place, offset + end - 2 - start)
-  prove session.plays(end - 1, place, offset + end - 1 - start)
 }
 
 // Within a millisecond, so does silence.
