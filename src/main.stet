@@ -42,7 +42,7 @@ fn mistake_in(file: Str, mistake: Mistake) -> Failure {
 
 // Every input is read here, so none of them can be the file that the sound will replace.
 fn read_input(path: Path, options: Options) -> List<u8> fails Failure {
-  claim never uses files except [files.read]
+  claim never uses files except [io.is_same_file, io.read]
   claim before io.read(input, _) { io.is_same_file(input, options.sound.path()) returned false }
 
   {
