@@ -22,8 +22,9 @@
 - A sentence follows the last with no pause, so any pause belongs in the samples. A switch that falls exactly between two sentences repeats the earlier one.
 - The language switch doesn't flicker, and choosing the language that's already set does nothing.
 - A `turn`, `close` or `sensor` line ends any flicker that's still going on.
+- A flicker's swings count like any other reading. So one that's cut short by a turn back to the old page can give that page a start of up to 3 ms, and with `--settle` at 3 or less, the swings alone can get a page read.
 - `--settle` and `--release` are from 1 to 65,535 ms, as the firmware counts them in 16 bits.
 - A word's times are rounded up to a frame, and the timeline's milliseconds are rounded down.
 - A sample has to be inside the book's folder. It may have no words, as a sound effect doesn't, and one that's named twice is stored once.
-- A run whose sound wouldn't fit in a WAV file, which holds 4 GiB, is refused.
+- A run whose sound wouldn't fit in a WAV file, which holds 4 GiB, is refused. So may one that would end in that file's last millisecond.
 - Nothing is written if an input has a mistake, and the timeline is only printed once the sound has been saved.

@@ -53,18 +53,32 @@ The frames are exact positions in the sound, and `off_frame` is the first dark o
 The exit code is 1 for a mistake in the book or the script, 2 for a wrong option or a file that can't be read, and 3 if the output can't be written.
 
 ## What's proved
-These hold of the firmware (src/device.stet and what it calls), for every book and every series of sensor readings.
-- The packed cue tables give back exactly the positions and timings that they were made from.
+These hold for every book, script and pair of waits, however large the book or long the run. They start from the book and the script as they were read.
+
+**What the child hears** (src/rules.stet)
+- A page is only heard if the sensors showed it for the whole settling time without a break, and since then it has never been gone for the release time and no other page has settled. Having settled on an earlier visit isn't enough.
+- What's heard is in the language that the switch is set to in that millisecond.
+- After a switch on a page that has been heard and is still open, the next frame is the first of the sentence that matches the last one heard. That's so during a flicker, in the release time and after the page has ended.
+- A page opens as soon as it settles. While it stays open and the language stays the same, it's read once from the top, with nothing skipped or repeated and no gaps.
 - Every frame that's played while a word is lit belongs to that word, and no frame of a word is played while it's dark.
-- After a language switch on an open page, the next sound is the first frame of the matching sentence.
-- A page is only heard if the sensors have shown it for the whole settling time without a break, and have also shown it within the release time.
-- A page that settles is chosen at once, and a flicker that's shorter than both waits doesn't stop or restart it.
-- The narrator reads its page to the end, and skips or repeats nothing unless the page or the language changes.
-- Polling and playing never allocate memory.
+
+**The simulator**
+- Each page's sensor, each flicker and the language switch do just what the script says, at the time that it says (src/inputs.stet).
+- A run plays exactly the frames that a frame-by-frame statement of the rules gives (src/session.stet). It ends just when the script is over, the sensors have settled and the book is silent, and nothing more would have been heard.
+- The run itself always ends and never panics. It's only refused as too long if it isn't over before a WAV file's last millisecond.
+- The packed cue tables give back exactly the positions and timings that they were made from.
+- The firmware's polling and playing never allocate memory.
+
+**The files**
+- Between its header and its padding, the sound is the frames that were played, each at its own time, with silence elsewhere. The timeline has a row for each stretch of a lit word that the run logged, with that stretch's times and word, and no others. Both proofs follow the bytes that go through `put` in src/output.stet, and wouldn't see a write that went around it.
+- A script that's accepted has an event for each of its lines, in order of time, and names only pages that the book has.
+- No file is read until the system has said that it isn't the `--sound` file. That's the only file that's saved, and only once the book and the script have been read and the run has succeeded. The timeline is printed after that.
 
 ## What's only tested
-- Reading the book, the script and the samples, the simulated sensors and clock, and writing the sound and the timeline. Whole runs on generated books are compared with a plain model, frame by frame, and an hour's sound is rebuilt from its timeline alone.
-- That the sound never replaces an input, and that a crash or a failing disk leaves the old sound file or the new one.
+- That the book, the script and the samples are read as they were meant: which page, time, word and sound each line gives, and which mistakes are refused. Whole runs on small generated books are compared with a plain model, from the text to the output's bytes. Large books and scripts have tests of their own, and an hour's sound is rebuilt from its timeline alone.
+- The WAV header and padding, and that a word that's lit without a break gets one row and not several.
+- That the bytes reach the disk and standard output, that a link to an input is recognized, and that a crash or a failing disk leaves the old sound file or the new one.
+- The options, their defaults, the messages and the exit codes.
 - The sizes of the cue tables and the working memory.
 
-Indexes and sums that aren't proved safe are checked at run time.
+In reading the inputs, building the cue tables and writing the outputs, indexes and sums that aren't proved safe are checked at run time.
