@@ -4,7 +4,6 @@ import server/scenarios {
   write_file,
 }
 import ./helpers { one_per_ms, small_book_text, wav_file }
-import ./wav
 
 const play = "story turns --sound out.wav"
 
@@ -63,19 +62,6 @@ test "a page goes quiet once it has been gone for 50 ms, and not before" with sc
     expect run_command(play).exit_code == 0
     expect read_file_bytes("out.wav")
       == wav_file(one_per_ms, concat([List.filled(399, u8(128)), story[..150]]))
-  })
-}
-
-test "a run that's too long for a WAV file is refused, and the old sound is kept" with scenarios {
-  with_book(() => {
-    fastest = wav.Format { rate: 0xffff_ffff, channels: 1, depth: 1 }
-    write_file("story/book.txt", "languages a b\npage 1\nsentence\nsample a click\nsample b click")
-    write_file("story/click", wav_file(fastest, "c"))
-    write_file("turns", "0 turn 1")
-    write_file("out.wav", "an earlier run")
-    expect run_command("{play} --settle 2000")
-      == refusal(1, "the narration lasts longer than a WAV file can")
-    expect read_file_bytes("out.wav") == "an earlier run".bytes
   })
 }
 

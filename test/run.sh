@@ -44,3 +44,21 @@ for sound in link.wav hard.wav; do
   test "$code" = 2
   grep -q 'which is an input' error
 done
+
+# A run that's too long for a WAV file is refused, and the old sound is kept. At this rate, a file
+# only holds a second.
+python3 - <<'END'
+import wave
+with wave.open("story/click.wav", "wb") as sample:
+    sample.setparams((1, 1, 0xffffffff, 0, "NONE", ""))
+    sample.writeframes(b"cc")
+END
+printf 'languages a b\npage 1\nsentence\nsample a click.wav\nsample b click.wav\n' > story/book.txt
+echo '0 turn 1' > turns.txt
+echo 'an earlier run' > out.wav
+code=0
+"$PROGRAM" story turns.txt --sound out.wav --settle 2000 > timeline.tsv 2> error || code=$?
+test "$code" = 1
+test ! -s timeline.tsv
+echo 'talking-book: the narration lasts longer than a WAV file can' | diff - error
+echo 'an earlier run' | diff - out.wav
