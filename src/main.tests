@@ -44,6 +44,14 @@ test "a child flips past a page, stops on another and switches language" with sc
   })
 }
 
+test "a script with an old Mac's line endings is played like any other" with scenarios {
+  with_book(() => {
+    write_file("turns", "# She opens the book.\r0 turn 2\r")
+    expect run_command("{play} --settle 1").exit_code == 0
+    expect read_file_bytes("out.wav") == wav_file(one_per_ms, "mno")
+  })
+}
+
 test "the two waits can be set, but not to nothing" with scenarios {
   with_book(() => {
     write_file("turns", "0 turn 1\n2 close")

@@ -44,6 +44,11 @@ test "positions are in frames, and a sample needs no words" {
   expect recording.words == [Word { text: "Gbam!", start: 23, end: 89 }]
 }
 
+test "a word processor's line separator doesn't join two words" {
+  pasted = parse(small_book_text.replace("Good\n", "Good\u{2028}"), sample_file)
+  expect pasted.pages[0].sentences[0].first.words.map(word => word.text) == ["Good", "morning"]
+}
+
 // Each sample has bytes of its own, and all have the same name in different folders.
 fn numbered_sound(number: Int) -> List<u8> {
   frames = if number == 0 { 70_000 } else { 300 + number }
