@@ -88,3 +88,28 @@ test "a time is a whole number that isn't negative" {
 
   expect line.milliseconds() fails Mistake { .. }
 }
+
+// Every line ending that Unicode recognizes.
+const endings: List<Text> = ["\n", "\r\n", "\r", "\u{b}", "\u{c}", "\u{85}", "\u{2028}", "\u{2029}"]
+
+type Ending = Int where 0 <= it < 8
+
+test "each line is read by itself, with its own number, however the lines end" (
+  written: List<(Bool, Ending)>,
+) {
+  var text = "", expected = List<(Int, Text)>()
+  for index, (is_comment, ending) in written {
+    content = "{index} Ọ̀ṣun… Åbá"
+    text.add("{if is_comment { "#" } else { " " }}{content}{endings[ending]}")
+    if not is_comment { expected.push((index + 1, content)) }
+  }
+
+  var lines = Lines(text), found = List<(Int, Text)>()
+  while lines.next() is some(line) { found.push((line.number, line.rest)) }
+  expect found == expected
+}
+
+test "a blank line is counted once" {
+  var lines = Lines("{each("\n\n", "\r\r", "\r\r\n\r\r\n", "\n\u{c}\n", "\u{2029}\u{2029}")}third")
+  expect lines.next()?.number == 3
+}
