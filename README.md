@@ -27,7 +27,7 @@ A book is a folder with its samples and a `book.txt`, in UTF-8:
 - Each sentence has a sample in each language, in the order of the first line. A language's name is one word.
 - A word's times are its start and end, in milliseconds from the start of its sample. Words go in order and can't overlap.
 - Samples are PCM WAV files of 8, 16, 24 or 32 bits, at 1000 Hz or more. They all need the same format, which the output then has too.
-- Here and in a script, indentation, blank lines and lines that start with `#` are ignored.
+- Here and in a script, indentation, blank lines and lines that start with `#` are ignored. Any line ending will do: LF, CR LF, CR, or one of Unicode's others.
 
 ## The script
 Each line is a time in milliseconds and an action, in order of time. The book starts shut, in its first language, and the run ends when the script is over and the book has fallen silent.
@@ -71,7 +71,7 @@ These hold for every book, script and pair of waits, however large the book or l
 
 **The files**
 - Between its header and its padding, the sound is the frames that were played, each at its own time, with silence elsewhere. The timeline has a row for each stretch of a lit word that the run logged, with that stretch's times and word, and no others. Both proofs follow the bytes that go through `put` in src/output.stet, and wouldn't see a write that went around it.
-- A script that's accepted has an event for each of its lines, in order of time, and names only pages that the book has.
+- A script that's accepted has an event for each line that was found in it, in order of time, and names only pages that the book has. Finding the lines is only tested.
 - No file is read until the system has said that it isn't the `--sound` file. That's the only file that's saved, and only once the book and the script have been read and the run has succeeded. The timeline is printed after that.
 
 ## What's only tested

@@ -1,5 +1,6 @@
 // What book.txt and a script have in common: each line is a few words with any spacing, and blank
 // lines and lines that start with # are skipped.
+import unicode
 import ./book { Language, Languages }
 
 const spaces = ascii_set(" \t")
@@ -16,13 +17,23 @@ pub type Lines { unread: Deque<Line> }
 
 pub fn Lines.new(text: Str) -> Lines {
   var unread = Deque<Line>()
-  for index, line in text.trim_prefix(byte_order_mark).lines() {
+  for index, line in split_lines(text.trim_prefix(byte_order_mark)) {
     rest = line.trim()
     if rest.is_empty() or rest.starts_with("#") { continue }
     unread.push_back(Line { number: index + 1, rest })
   }
 
   Lines { unread }
+}
+
+// A line ending that was missed would hide the next line in a comment or a word. A stray CR or a
+// form feed just before an LF isn't counted as another line.
+fn split_lines(text: Str) -> List<Str> {
+  text.lines().flat_map(line => unicode.split_where(line.trim_end(), ends_line))
+}
+
+fn ends_line(character: Char) -> Bool {
+  character is '\r' | '\u{b}' | '\u{c}' | '\u{85}' | '\u{2028}' | '\u{2029}'
 }
 
 pub spec fn Lines.count_left(self) -> Int { @unread.size }
