@@ -45,6 +45,12 @@ for sound in link.wav hard.wav; do
   grep -q 'which is an input' error
 done
 
+# A timeline that's sent to the sound's own file would be lost.
+code=0
+"$PROGRAM" story turns.txt --sound both > both 2> error || code=$?
+test "$code" = 2
+echo 'talking-book: the timeline would be lost, as it goes to the --sound file' | diff - error
+
 # A run that's too long for a WAV file is refused, and the old sound is kept. At this rate, a file
 # only holds a second.
 python3 - <<'END'
