@@ -27,4 +27,5 @@
 - A word's times are rounded up to a frame, and the timeline's milliseconds are rounded down.
 - A sample has to be inside the book's folder. It may have no words, as a sound effect doesn't, and one that's named twice is stored once.
 - A run whose sound wouldn't fit in a WAV file, which holds 4 GiB, is refused. So may one that would end in that file's last millisecond.
+- A run is refused if its standard output is the `--sound` file or an input. That can't save a file that the shell's `>` has already emptied.
 - Nothing is written if an input has a mistake, and the timeline is only printed once the sound has been saved.

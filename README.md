@@ -77,7 +77,7 @@ These hold for every book, script and pair of waits, however large the book or l
 ## What's only tested
 - That the book, the script and the samples are read as they were meant: which page, time, word and sound each line gives, and which mistakes are refused. Whole runs on small generated books are compared with a plain model, from the text to the output's bytes. Large books and scripts have tests of their own, and an hour's sound is rebuilt from its timeline alone.
 - The WAV header and padding, and that a word that's lit without a break gets one row and not several.
-- That the bytes reach the disk and standard output, that a link to an input is recognized, and that a crash or a failing disk leaves the old sound file or the new one.
+- That the bytes reach the disk and standard output, that a link to an input is recognized, that the timeline isn't sent into an input or the sound's file, and that a crash or a failing disk leaves the old sound file or the new one.
 - The options, their defaults, the messages and the exit codes.
 - The sizes of the cue tables and the working memory.
 

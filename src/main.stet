@@ -40,10 +40,23 @@ fn mistake_in(file: Str, mistake: Mistake) -> Failure {
   :mistake("{file}:{mistake.line_number}: {mistake.message}")
 }
 
-// Every input is read here, so none of them can be the file that the sound will replace.
+// Whether the timeline would be printed into this file. A terminal or /dev/null is safe to share.
+fn is_standard_output(path: Path) -> Bool {
+  claim never uses files except [io.stat, io.is_same_file]
+
+  // A bad path is reported when it's read or saved, and a system needn't have /dev/stdout.
+  (io.stat(path)?.kind == :file and io.is_same_file(path, "/dev/stdout")) catch _ { false }
+}
+
+// Every input is read here, so none of them can be a file that the run writes to.
 fn read_input(path: Path, options: Options) -> List<u8> fails Failure {
-  claim never uses files except [io.is_same_file, io.read]
+  claim never uses files except [io.is_same_file, is_standard_output, io.read]
   claim before io.read(input, _) { io.is_same_file(input, options.sound.path()) returned false }
+  claim before io.read(input, _) { is_standard_output(input) returned false }
+
+  if is_standard_output(path) {
+    fail :bad_path("the timeline would be written into one of the inputs")
+  }
 
   {
     if io.is_same_file(path, options.sound.path()) {
@@ -107,12 +120,13 @@ spec fn session_of(options: Options, source: Book, events: [script.Event]) -> Se
 }
 
 fn run(options: Options) fails Failure {
-  claim never uses files except [read_input, Path.resolve_inside, write_outputs]
+  claim never uses files except [is_standard_output, read_input, Path.resolve_inside, write_outputs]
   claim before read_input(_, reading_for) { reading_for == options }
 
   // Nothing is written until both inputs have been read, and then it's just what they call for.
   claim before write_outputs(sound, written, played) {
     sound == options.sound.path()
+      and is_standard_output(sound) returned false
       and read_book(options) returned written
       and any read_script(given, _) returned listed {
         given == options and is_whole_run(session_of(options, written, listed), played)
@@ -120,6 +134,10 @@ fn run(options: Options) fails Failure {
   }
 
   claim if succeeds { write_outputs returned _ }
+
+  if is_standard_output(options.sound.path()) {
+    fail :bad_path("the timeline would be lost, as it goes to the --sound file")
+  }
 
   source = read_book(options)
   events = read_script(options, source)
