@@ -52,6 +52,15 @@ test "a script with an old Mac's line endings is played like any other" with sce
   })
 }
 
+test "a script can name Yorùbá, though its accents were typed another way" with scenarios {
+  with_book(() => {
+    write_file("story/book.txt", small_book_text.replace("Yoruba", "Yor\u{f9}b\u{e1}"))
+    write_file("turns", "0 language Yoru\u{300}ba\u{301}\n0 turn 2")
+    expect run_command("{play} --settle 1").exit_code == 0
+    expect read_file_bytes("out.wav") == wav_file(one_per_ms, "MNO")
+  })
+}
+
 test "the two waits can be set, but not to nothing" with scenarios {
   with_book(() => {
     write_file("turns", "0 turn 1\n2 close")
