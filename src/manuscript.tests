@@ -1,4 +1,5 @@
 import ./helpers { one_per_ms, small_book, small_book_text, wav_file }
+import ./script
 
 const stereo = wav.Format { rate: 22_050, channels: 2, depth: 2 }
 
@@ -121,6 +122,30 @@ test "mistakes in a book's outline" {
   expect mistake_after("page 2", "page 3") == "15: expected page 2"
   expect mistake_after("page 2", "pgae 2")
     == `15: expected a page, or a sentence on one, and not "pgae 2"`
+}
+
+// Each of these is Ọ̀yọ́, with its marks joined or apart, and in either order.
+const oyo: List<Text> = [
+  "\u{1ecc}\u{300}y\u{1ecd}\u{301}",
+  "\u{d2}\u{323}y\u{f3}\u{323}",
+  "O\u{323}\u{300}yo\u{323}\u{301}",
+  "O\u{300}\u{323}yo\u{301}\u{323}",
+]
+
+test "a language's name is the same wherever it's used, however its marks were typed" {
+  (declared, used) = (oyo[each(0..4)], oyo[each(0..4)])
+  other = each("Oyo", "Ọyọ", "Ọ́yọ̀", "ọ̀yọ́")  // Marks and case still count.
+  for (names, samples, language) in [
+    ("{declared} {other}", "sample {used} x\nsample {other} y", book.Language.first),
+    ("{other} {declared}", "sample {other} x\nsample {used} y", book.Language.second),
+  ] {
+    source = parse("languages {names}\npage 1\nsentence\n{samples}", sample_file)
+    expect source.languages.name(language) == declared
+    expect script.parse("0 language {used}", source)[0].action == :choose(language)
+  }
+
+  expect mistake_in("languages {declared} {used}")
+    == `1: expected "languages" and two different names`
 }
 
 test "every sentence needs its match" {
