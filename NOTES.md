@@ -21,6 +21,7 @@
 - A page that's opened again is read from its top, in whichever language the switch is set to.
 - A sentence follows the last with no pause, so any pause belongs in the samples. A switch that falls exactly between two sentences repeats the earlier one.
 - The language switch doesn't flicker, and choosing the language that's already set does nothing.
+- A language's name has to match in case and accents, but not in how its accents were typed. The timeline spells it as the book's first line does.
 - A `turn`, `close` or `sensor` line ends any flicker that's still going on.
 - A flicker's swings count like any other reading. So one that's cut short by a turn back to the old page can give that page a start of up to 3 ms, and with `--settle` at 3 or less, the swings alone can get a page read.
 - `--settle` and `--release` are from 1 to 65,535 ms, as the firmware counts them in 16 bits.

@@ -1,5 +1,6 @@
 // A book as the editor supplied it. The claims about narration are all stated in these terms.
 // Pages, sentences and words are counted from 0, and all positions are in frames of sound.
+import unicode
 import ./wav
 
 pub type Language = first | second
@@ -70,8 +71,12 @@ pub fn Languages.name(self, language: Language) -> Str {
 }
 
 pub fn Languages.find(self, name: Str) -> Language? {
-  if name == @first { :first } else if name == @second { :second } else { none }
+  if is_same_name(name, @first) { return :first }
+  if is_same_name(name, @second) { :second } else { none }
 }
+
+// Keyboards differ on whether a letter and its marks are one character or several.
+pub fn is_same_name(a: Str, b: Str) -> Bool { unicode.nfc(a) == unicode.nfc(b) }
 
 test "words may touch each other and the end, but not cross them" {
   var recording = Recording(0, 10)

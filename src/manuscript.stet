@@ -1,5 +1,5 @@
 // Reads book.txt and the samples that it names. README.md describes the format.
-import ./book { Book, Languages, Page, Recording, Sentence, Word }
+import ./book { Book, Languages, Page, Recording, Sentence, Word, is_same_name }
 import ./lines { Line, Lines, Mistake }
 import ./wav
 
@@ -30,7 +30,8 @@ fn parse_languages(edit line: Line) -> Languages {
   has_keyword = line.accept("languages")
   first = line.word()
   second = line.word()
-  if not has_keyword or second.is_empty() or first == second or not is_printable(first + second) {
+  has_two_names = not second.is_empty() and not is_same_name(first, second)
+  if not has_keyword or not has_two_names or not is_printable(first + second) {
     fail line.mistake("expected \"languages\" and two different names")
   }
 
@@ -63,7 +64,7 @@ fn Parser.recording<E>(
 ) -> Recording {
   name: Text = @languages.name(language)
   var line = @lines.next() else fail heading.mistake("the sentence has no {name} sample")
-  if not line.accept("sample") or not line.accept(name) or line.rest.is_empty() {
+  if not line.accept("sample") or not is_same_name(line.word(), name) or line.rest.is_empty() {
     fail line.mistake("expected \"sample {name}\" and a file")
   }
 
