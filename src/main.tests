@@ -61,6 +61,13 @@ test "a script can name Yorùbá, though its accents were typed another way" wit
   })
 }
 
+test "a refrain's sound is counted once, though it's named with and without ./" with scenarios {
+  with_book(() => {
+    write_file("story/book.txt", small_book_text.replace("xyz", "./mno"))
+    expect run_command(play).stderr.starts_with("The book needs 28 bytes of sound")
+  })
+}
+
 test "the two waits can be set, but not to nothing" with scenarios {
   with_book(() => {
     write_file("turns", "0 turn 1\n2 close")
