@@ -45,6 +45,20 @@ for sound in link.wav hard.wav; do
   grep -q 'which is an input' error
 done
 
+# A sample is stored once by whatever name, and another file is stored too, even if it's a copy.
+sound_needed_with() {
+  printf 'languages a b\npage 1\nsentence\nsample a hello.wav\nsample b %s\n' "$1" > story/book.txt
+  echo '0 turn 1' | "$PROGRAM" story /dev/stdin --sound out.wav 2>&1 > /dev/null | cut -d ' ' -f 4
+}
+mkdir story/copy
+cp story/hello.wav story/copy
+ln -s hello.wav story/again.wav
+ln -s . story/here
+for name in hello.wav ./hello.wav .//hello.wav "$PWD/story/hello.wav" again.wav here/hello.wav; do
+  test "$(sound_needed_with "$name")" = 8,000
+done
+test "$(sound_needed_with copy/hello.wav)" = 16,000
+
 # A timeline that's sent to the sound's own file would be lost.
 code=0
 "$PROGRAM" story turns.txt --sound both > both 2> error || code=$?
