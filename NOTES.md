@@ -26,7 +26,7 @@
 - A flicker's swings count like any other reading. So one that's cut short by a turn back to the old page can give that page a start of up to 3 ms, and with `--settle` at 3 or less, the swings alone can get a page read.
 - `--settle` and `--release` are from 1 to 65,535 ms, as the firmware counts them in 16 bits.
 - A word's times are rounded up to a frame, and the timeline's milliseconds are rounded down.
-- A sample has to be inside the book's folder. It may have no words, as a sound effect doesn't, and one that's named twice is stored once.
+- A sample has to be inside the book's folder. It may have no words, as a sound effect doesn't, and one that's named twice is stored once, even by another path or a symbolic link. A copy or a hard link is another sample.
 - A run whose sound wouldn't fit in a WAV file, which holds 4 GiB, is refused. So may one that would end in that file's last millisecond.
 - A run is refused if its standard output is the `--sound` file or an input. That can't save a file that the shell's `>` has already emptied.
 - Nothing is written if an input has a mistake, and the timeline is only printed once the sound has been saved.

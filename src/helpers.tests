@@ -42,6 +42,14 @@ pub const small_book_text = """
         0 2 Òpin
   """
 
+// Reads a book whose samples each have just one name.
+pub fn parse_book(text: Str, contents_of: fn(Str) -> List<u8>) -> book.Book {
+  manuscript.parse(text, name => manuscript.SampleFile {
+    real_name: name,
+    contents: contents_of(name),
+  })
+}
+
 pub fn small_book() -> book.Book {
-  manuscript.parse(small_book_text, name => wav_file(one_per_ms, name))
+  parse_book(small_book_text, name => wav_file(one_per_ms, name))
 }

@@ -82,7 +82,9 @@ fn read_book(options: Options) -> Book fails Failure {
       fail Failure.mistake("{name}: {sample} isn't inside the book's folder")
     }
 
-    read_input(path, options)
+    contents = read_input(path, options)
+    real_name = io.real_path(path) catch e { fail Failure.bad_path("{e.unquoted()}") }
+    manuscript.SampleFile { real_name, contents }
   }) catch Mistake(e) {
     fail mistake_in(name, e)
   }
@@ -120,7 +122,13 @@ spec fn session_of(options: Options, source: Book, events: [script.Event]) -> Se
 }
 
 fn run(options: Options) fails Failure {
-  claim never uses files except [is_standard_output, read_input, Path.resolve_inside, write_outputs]
+  claim never uses files except [
+    is_standard_output,
+    read_input,
+    Path.resolve_inside,
+    io.real_path,
+    write_outputs,
+  ]
   claim before read_input(_, reading_for) { reading_for == options }
 
   // Nothing is written until both inputs have been read, and then it's just what they call for.

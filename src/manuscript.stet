@@ -3,17 +3,21 @@ import ./book { Book, Languages, Page, Recording, Sentence, Word, is_same_name }
 import ./lines { Line, Lines, Mistake }
 import ./wav
 
+// `real_name` is the same whichever path or symbolic link led to the file.
+pub data SampleFile { real_name: Text, contents: List<u8> }
+
 // The samples so far, end to end. One that's named again, as a refrain is, is only stored once.
 type Samples {
   format: wav.Format? = none,
   sound: List<u8> = [],
-  by_name: Map<Text, Recording> = Map(),  // These have no words.
+  by_real_name: Map<Text, Recording> = Map(),  // These have no words.
+  by_name: Map<Text, Recording> = Map(),  // The same ones, so that a refrain isn't read each time.
 }
 
 type Parser { lines: Lines, languages: Languages, samples: Samples = Samples {} }
 
-// `load` returns the contents of the sample file with a given name.
-pub fn parse<E>(text: Str, load: fn(Str) -> List<u8> fails E) -> Book fails Mistake | E {
+// `load` returns the sample file with a given name.
+pub fn parse<E>(text: Str, load: fn(Str) -> SampleFile fails E) -> Book fails Mistake | E {
   var lines = Lines(text)
   var heading = lines.next() else fail Mistake { line_number: 1, message: "the book is empty" }
   languages = parse_languages(edit heading)
@@ -39,7 +43,7 @@ fn parse_languages(edit line: Line) -> Languages {
   Languages { first, second }
 }
 
-fn Parser.page<E>(edit self, number: Int, load: fn(Str) -> List<u8> fails E) -> Page? {
+fn Parser.page<E>(edit self, number: Int, load: fn(Str) -> SampleFile fails E) -> Page? {
   line = try @lines.next_after("page")
   if line.rest.parse_digits(10) != number { fail line.mistake("expected page {number}") }
 
@@ -48,7 +52,7 @@ fn Parser.page<E>(edit self, number: Int, load: fn(Str) -> List<u8> fails E) -> 
   Page { sentences }
 }
 
-fn Parser.sentence<E>(edit self, load: fn(Str) -> List<u8> fails E) -> Sentence? {
+fn Parser.sentence<E>(edit self, load: fn(Str) -> SampleFile fails E) -> Sentence? {
   heading = try @lines.next_after("sentence")
   heading.finish()
   first = @recording(heading, :first, load)
@@ -60,7 +64,7 @@ fn Parser.recording<E>(
   edit self,
   heading: Line,
   language: book.Language,
-  load: fn(Str) -> List<u8> fails E,
+  load: fn(Str) -> SampleFile fails E,
 ) -> Recording {
   name: Text = @languages.name(language)
   var line = @lines.next() else fail heading.mistake("the sentence has no {name} sample")
@@ -81,12 +85,19 @@ fn Parser.reject_next_line(edit self) {
 }
 
 // Returns a recording, with no words yet, of the file that the rest of the line names.
-fn Samples.named_by<E>(edit self, line: Line, load: fn(Str) -> List<u8> fails E) -> Recording {
+fn Samples.named_by<E>(edit self, line: Line, load: fn(Str) -> SampleFile fails E) -> Recording {
   name = line.rest
   if @by_name.get(name) is some(known) { return known }
 
   file = load(name)
-  sample = wav.decode(file) catch problem { fail line.mistake("{name} {problem.message}") }
+  recording = @by_real_name.get(file.real_name) else @store(file, line)
+  @by_name[name] = recording
+  recording
+}
+
+fn Samples.store(edit self, file: SampleFile, line: Line) -> Recording {
+  name = line.rest
+  sample = wav.decode(file.contents) catch problem { fail line.mistake("{name} {problem.message}") }
   if @format is some(format) and sample.format != format {
     fail line.mistake("{name} is {sample.format}, but the first sample is {format}")
   }
@@ -97,7 +108,7 @@ fn Samples.named_by<E>(edit self, line: Line, load: fn(Str) -> List<u8> fails E)
   recording = Recording(@sound.size / frame_size, sample.bytes.size / frame_size)
   @format = sample.format
   @sound.extend(sample.bytes)
-  @by_name[name] = recording
+  @by_real_name[file.real_name] = recording
   recording
 }
 

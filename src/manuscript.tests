@@ -1,4 +1,4 @@
-import ./helpers { one_per_ms, small_book, small_book_text, wav_file }
+import ./helpers { one_per_ms, parse_book, small_book, small_book_text, wav_file }
 import ./script
 
 const stereo = wav.Format { rate: 22_050, channels: 2, depth: 2 }
@@ -13,7 +13,7 @@ fn sample_file(name: Str) -> List<u8> {
 }
 
 fn mistake_in(text: Str) -> Text {
-  _ = parse(text, sample_file) catch e { return "{e.line_number}: {e.message}" }
+  _ = parse_book(text, sample_file) catch e { return "{e.line_number}: {e.message}" }
   "none"
 }
 
@@ -32,7 +32,7 @@ test "a book's pages, sound and words are read" {
 }
 
 test "a refrain's sound is stored once, and has its own words each time" {
-  refrain = parse(small_book_text.replace("xyz", "mno"), sample_file)
+  refrain = parse_book(small_book_text.replace("xyz", "mno"), sample_file)
   expect refrain.sound.ends_with("mnoMNOXY")
   expect refrain.pages[3].sentences[0].first.address == 20
   expect refrain.pages[3].sentences[0].first.words == [Word { text: "End", start: 0, end: 3 }]
@@ -40,13 +40,13 @@ test "a refrain's sound is stored once, and has its own words each time" {
 
 test "positions are in frames, and a sample needs no words" {
   text = "languages a b\npage 1\nsentence\nsample a in stereo\nsample b also in stereo\n1 4 Gbam!"
-  recording = parse(text, sample_file).pages[0].sentences[0].second
+  recording = parse_book(text, sample_file).pages[0].sentences[0].second
   expect recording.address == 100 and recording.frames == 100
   expect recording.words == [Word { text: "Gbam!", start: 23, end: 89 }]
 }
 
 test "a word processor's line separator doesn't join two words" {
-  pasted = parse(small_book_text.replace("Good\n", "Good\u{2028}"), sample_file)
+  pasted = parse_book(small_book_text.replace("Good\n", "Good\u{2028}"), sample_file)
   expect pasted.pages[0].sentences[0].first.words.map(word => word.text) == ["Good", "morning"]
 }
 
@@ -87,7 +87,8 @@ test "a large book, with refrains and a sample of over a minute, is read just as
     }
   }
 
-  large = parse(text, name => wav_file(one_per_ms, numbered_sound(name.cut('/').0.to_int() else 0)))
+  large =
+    parse_book(text, name => wav_file(one_per_ms, numbered_sound(name.cut('/').0.to_int() else 0)))
   expect large.pages.map(page => page.sentences.size) == [300, 0, 1, 20]
   expect large.sound.size == List.filled_by(50, number => numbered_sound(number).size).sum()
   recordings =
@@ -107,7 +108,7 @@ test "samples that differ in any part of their format are refused" {
     wav.Format { ..stereo, channels: 1, depth: 4 },
   )
   text = "languages a b\npage 1\nsentence\nsample a x\nsample b y"
-  expect parse(
+  expect parse_book(
     text,
     name => wav_file(if name == "x" { stereo } else { other }, "abcd"),
   ) fails Mistake { line_number: 5, .. }
@@ -139,7 +140,7 @@ test "a language's name is the same wherever it's used, however its marks were t
     ("{declared} {other}", "sample {used} x\nsample {other} y", book.Language.first),
     ("{other} {declared}", "sample {other} x\nsample {used} y", book.Language.second),
   ] {
-    source = parse("languages {names}\npage 1\nsentence\n{samples}", sample_file)
+    source = parse_book("languages {names}\npage 1\nsentence\n{samples}", sample_file)
     expect source.languages.name(language) == declared
     expect script.parse("0 language {used}", source)[0].action == :choose(language)
   }

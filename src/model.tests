@@ -2,9 +2,8 @@
 // model follows README.md one frame at a time, and calls none of the program's logic.
 import ./book
 import ./cues { Tables }
-import ./helpers { wav_file }
+import ./helpers { parse_book, wav_file }
 import ./lines
-import ./manuscript
 import ./output
 import ./script
 import ./sensors { Timing }
@@ -73,7 +72,7 @@ fn book_of(story: Story) -> book.Book {
     }
   }
 
-  manuscript.parse(text, file => wav_file(format, files[file]))
+  parse_book(text, file => wav_file(format, files[file]))
 }
 
 fn Speech.timings(self) -> Text {
