@@ -78,6 +78,18 @@ test "the two waits can be set, but not to nothing" with scenarios {
   })
 }
 
+test "a wait that's out of range is told the true range" with scenarios {
+  with_book(
+    () => for option in ["--settle", "--release"] {
+      expect run_command("{play} {option} 65535").exit_code == 0
+      for wait in [-1, 0, 65_536] {
+        expect run_command("{play} {option} {wait}")
+          == refusal(2, "{option} must be 1 to 65535 (see --help)")
+      }
+    }
+  )
+}
+
 test "a page goes quiet once it has been gone for 50 ms, and not before" with scenarios {
   with_book(() => {
     story = List.filled(200, u8('s'))
