@@ -16,13 +16,16 @@ import ./sensors
 import ./session { Session }
 import ./simulation { Performance, is_whole_run }
 
+// This has the range of a sensors.Wait, but for a u16, cli would tell the user that 0 is allowed.
+type Milliseconds = Int where 1 <= it <= 65_535
+
 // Plays a bilingual sound book as a child turns its pages, and prints a timeline of lit words.
 data Options {
   folder: cli.File,            // a folder with book.txt and its samples
   script_file: cli.File,       // the page turns and language switches
   sound: cli.File,             // the WAV file to write
-  settle: sensors.Wait = 400,  // how long a page has to lie still before it's read
-  release: sensors.Wait = 50,  // how long a page has to be gone before it goes quiet
+  settle: Milliseconds = 400,  // how long a page has to lie still before it's read
+  release: Milliseconds = 50,  // how long a page has to be gone before it goes quiet
 }
 
 Options is cli.Cli {
@@ -117,7 +120,7 @@ fn report_memory(source: Book, tables: Tables, timing: sensors.Timing) {
 }
 
 spec fn session_of(options: Options, source: Book, events: [script.Event]) -> Session {
-  timing = sensors.Timing { settle_ms: options.settle, release_ms: options.release }
+  timing = sensors.Timing { settle_ms: u16(options.settle), release_ms: u16(options.release) }
   Session { pages: source.pages, rate: source.format.rate, timing, events }
 }
 
@@ -150,7 +153,7 @@ fn run(options: Options) fails Failure {
   source = read_book(options)
   events = read_script(options, source)
   tables = Tables(source.pages)
-  timing = sensors.Timing { settle_ms: options.settle, release_ms: options.release }
+  timing = sensors.Timing { settle_ms: u16(options.settle), release_ms: u16(options.release) }
   performance = simulation.run(tables, source.format, timing, events) catch _ {
     fail :mistake("the narration lasts longer than a WAV file can")
   }
