@@ -102,6 +102,7 @@ fn read_script(options: Options, source: Book) -> List<script.Event> fails Failu
 fn write_outputs(sound: Path, source: Book, performance: Performance) {
   // The sound is only ever replaced whole, and the timeline waits until it has been.
   claim never uses files except [io.save_with]
+  claim never uses Console except [io.with_stdout]
   claim before io.save_with(path, _, _) { path == sound }
   claim before io.with_stdout(_) { io.save_with returned _ }
   claim if succeeds {
@@ -132,6 +133,7 @@ fn run(options: Options) fails Failure {
     io.real_path,
     write_outputs,
   ]
+  claim never uses Console except [write_outputs]
   claim before read_input(_, reading_for) { reading_for == options }
 
   // Nothing is written until both inputs have been read, and then it's just what they call for.
