@@ -48,7 +48,7 @@ The sound goes to the `--sound` file. The timeline goes to standard output, with
     on_ms  off_ms  on_frame  off_frame  page  sentence  word  language  text
     559    809     4472      6472       1     1         1     English   This
 
-Nothing is quoted, so tell a spreadsheet to treat `"` as plain text. The frames are exact positions in the sound, and `off_frame` is the first dark one. Standard error says how much memory the book needs: the demo's cues take 256 bytes. Between calls, the firmware keeps 128 bytes for any book, in a 64-bit build. An hour of a 300-page book takes about a tenth of a second to simulate.
+Nothing is quoted, so tell a spreadsheet to treat `"` as plain text. The frames are exact positions in the sound, and `off_frame` is the first dark one. Standard error says how much memory the book needs: the demo's cues take 256 bytes. Between calls, the firmware keeps 128 bytes for any book, in a 64-bit build. An hour of a 300-page book takes under half a second, from reading its samples to saving the sound.
 
 The exit code is 1 for a mistake in the book or the script, 2 for a wrong option or a file that can't be read, and 3 if the output can't be written.
 
