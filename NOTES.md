@@ -1,14 +1,8 @@
 # Notes
 
 ## Open questions
-- **How long must a page lie open before it isn't "merely flipped past"?** The spec gives no time. It's 400 ms without a flicker, and `--settle` changes it. A sensor that never stays steady for that long never gets its page read.
-- **What should a language switch do once the page has been read to its end?** It reads the page's last sentence in the new language, as that's the last one that the child heard. The press may prefer the whole page.
-- **Should a switch wake a page that's being turned away?** It does, since the page counts as open until its release time is up. In the demo, `9000 turn 2 flicker 200` and `9010 language Yoruba` make the finished page 1 say part of a word, and light it for 137 ms. The book could stay silent unless the page comes back.
 - **Should very short waits be allowed?** They are, though at 3 ms or less they can't hide a flicker's swings, and rules 3 and 4 then fail. With such a `--settle` the swings alone get a page read, and with such a `--release` they stop the story. Both could be made to start at 4.
-- **Should `--sound` replace a recording that the book doesn't use?** It replaces any file that the run doesn't read, such as a spare take in the book's folder. It could refuse that whole folder.
 - **Will the timeline be opened in a spreadsheet?** Words are printed as they are, so a reader that treats `"` as a quote joins the rows of a piece of dialogue. Quoting them would mend that, but would show the extra quotes to tools such as `cut`.
-- **Does every sentence have just one match in the other language?** That's assumed. Where a translation takes two sentences, the editor puts both in one sample.
-- **How tiny is "tiny memory"?** No chip is named, so no book is refused for its size. Each run reports the memory that the book needs.
 
 ## Rules that must always hold
 1. A word is lit only while its own sound is playing, and for all of that time.
@@ -17,13 +11,17 @@
 4. A flicker never stops or restarts the story, but a page that has been left goes quiet.
 5. A page that's left open is read once, in order, just as it was recorded.
 6. The book plays in a small, fixed amount of working memory, however long the story is.
-7. A run never damages the editor's files, and never leaves half a sound file.
+7. A run never damages the files that it reads, changes no file but the `--sound` file, and never leaves half of that.
 
 ## Other rules
+- A page is "merely flipped past" until it has lain open for the settling time, which is 400 ms unless `--settle` changes it. A sensor that never stays steady for that long never gets its page read.
 - The sensors and the switch are polled at the start of each millisecond, after all of that millisecond's events. So a page that's turned to at 0 is first heard at 399, on its 400th poll, and events that undo each other at the same time do nothing but end a flicker.
 - A page that has been left carries on until its release time is up, or another page settles. Its word goes dark on the frame at which its sound is cut off.
 - A page that's opened again is read from its top, in whichever language the switch is set to.
 - A sentence follows the last with no pause, so any pause belongs in the samples. A switch that falls exactly between two sentences repeats the earlier one.
+- A switch after a page's end reads that page's last sentence in the new language.
+- A switch acts at once on a page that's in its release time, as the book can't yet know whether that page is coming back. So a finished page that's being turned away may say part of a word.
+- Each sentence has just one match in the other language. Where a translation takes two sentences, the editor puts both in one sample.
 - The language switch doesn't flicker, and choosing the language that's already set does nothing.
 - A language's name has to match in case and accents, but not in how its accents were typed. The timeline spells it as the book's first line does.
 - A `turn`, `close` or `sensor` line ends any flicker that's still going on.
@@ -31,6 +29,8 @@
 - `--settle` and `--release` are from 1 to 65,535 ms, as the firmware counts them in 16 bits.
 - A word's times are rounded up to a frame, and the timeline's milliseconds are rounded down.
 - A sample has to be inside the book's folder. It may have no words, as a sound effect doesn't, and one that's named twice is stored once, even by another path or a symbolic link. A copy or a hard link is another sample.
+- No book is refused for its size in memory. Each run reports the memory that the book needs.
 - A run whose sound wouldn't fit in a WAV file, which holds 4 GiB, is refused. So may one that would end in that file's last millisecond.
+- `--sound` replaces the file that it names, wherever that is, unless the run reads it or prints to it.
 - A run is refused if its standard output is the `--sound` file or an input. That can't save a file that the shell's `>` has already emptied.
 - Nothing is written if an input has a mistake, and the timeline is only printed once the sound has been saved.

@@ -43,7 +43,9 @@ Each line is a time in milliseconds and an action, in order of time. The book st
 The sensors show a page when its own is the only one on. Once they've shown it for 400 ms without a break (`--settle MS`), it's read from the top. Once they haven't shown it at all for 50 ms (`--release MS`), it goes quiet.
 
 ## What comes out
-The sound goes to the `--sound` file. The timeline goes to standard output, with a tab-separated line for each time that a word is lit:
+The sound goes to the `--sound` file. **Any file of that name is replaced without asking,** even a spare recording in the book's folder. The run is only refused if it reads that file or prints to it.
+
+The timeline goes to standard output, with a tab-separated line for each time that a word is lit:
 
     on_ms  off_ms  on_frame  off_frame  page  sentence  word  language  text
     559    809     4472      6472       1     1         1     English   This
