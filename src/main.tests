@@ -4,6 +4,7 @@ import server/scenarios {
   write_file,
 }
 import ./helpers { one_per_ms, small_book_text, wav_file }
+import ./wav
 
 const play = "story turns --sound out.wav"
 
@@ -145,4 +146,90 @@ test "whatever fails, the sound file is the old one or the new one" with scenari
 
 test "two runs at once act as if one ran after the other" with scenarios {
   with_book(() => check_concurrent(play, "story other --sound out.wav"))
+}
+
+// The books below are at 8000 Hz. Each sample is one letter, over and over.
+const eight_per_ms = wav.Format { rate: 8000, channels: 1, depth: 1 }
+
+// Takes a letter and a length in milliseconds for each stretch of sound, where a dot is silence.
+fn tones(stretches: [(u8, Int)]) -> List<u8> {
+  var sound = List<u8>()
+  for (tone, ms) in stretches {
+    sound.grow_by(8 * ms, if tone == '.' { 128 } else { tone })
+  }
+
+  wav_file(eight_per_ms, sound)
+}
+
+fn with_story(book_text: Str, turns: Str, scene: fn()) {
+  files: List<(Str, [u8])> = [("story/book.txt", book_text), ("turns", turns)]
+  scenarios.run(main, autostart: false, files: files, () => {
+    for tone in "ABCDEF".bytes {
+      write_file("story/{Char(tone)}", tones([(tone, if tone <= 'B' { 64 } else { 32 })]))
+    }
+
+    scene()
+  })
+}
+
+// Takes the timeline's rows with a | for each tab.
+fn expect_outputs(options: Str, rows: [Str], sound: [(u8, Int)]) {
+  var timeline = "on_ms|off_ms|on_frame|off_frame|page|sentence|word|language|text\n"
+  for row in rows { timeline.add("{row}\n") }
+
+  outcome = run_command("{play} {options}")
+  expect outcome.exit_code == 0
+  expect outcome.stdout == timeline.replace("|", "\t")
+  expect read_file_bytes("out.wav") == tones(sound)
+}
+
+test "dialogue's quotes are doubled, inside quotes" with scenarios {
+  story = """
+    languages English Yoruba
+    page 1
+    sentence
+    sample English A
+    0 10 "I
+    10 20 am
+    20 30 hungry,"
+    30 40 said
+    40 50 Tortoise.
+    sample Yoruba C
+    0 10 Ebi
+    10 20 ń
+    20 30 pa
+    """
+  rows = [
+    `399|409|3192|3272|1|1|1|English|"""I"`,
+    `409|419|3272|3352|1|1|2|English|am`,
+    `419|429|3352|3432|1|1|3|English|"hungry,"""`,
+    `429|439|3432|3512|1|1|4|English|said`,
+    `439|449|3512|3592|1|1|5|English|Tortoise.`,
+  ]
+  with_story(story, "0 turn 1", () => expect_outputs("", rows, [('.', 399), ('A', 64)]))
+}
+
+test "a language's name is quoted too, and other marks are left alone" with scenarios {
+  story = """
+    languages English "Yoruba"
+    page 1
+    sentence
+    sample English A
+    0 10 “Don't,”
+    10 20 'no'
+    20 30 "
+    sample "Yoruba" C
+    0 10 "Rárá!"
+    10 20 ni "Ìjàpá" wí
+    """
+  rows = [
+    `399|409|3192|3272|1|1|1|English|“Don't,”`,
+    `409|419|3272|3352|1|1|2|English|'no'`,
+    `419|424|3352|3392|1|1|3|English|""""`,
+    `424|434|3392|3472|1|1|1|"""Yoruba"""|"""Rárá!"""`,
+    `434|444|3472|3552|1|1|2|"""Yoruba"""|"ni ""Ìjàpá"" wí"`,
+  ]
+  with_story(story, "0 turn 1\n424 language \"Yoruba\"", () => {
+    expect_outputs("", rows, [('.', 399), ('A', 25), ('C', 32)])
+  })
 }
