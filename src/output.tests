@@ -1,4 +1,8 @@
-import ./helpers { one_per_ms, small_book, wav_file }
+import csv
+import ./cues { Tables }
+import ./helpers { one_per_ms, parse_book, small_book, wav_file }
+import ./script
+import ./sensors { Timing }
 
 // A pause, and then the start of "Ìjàpá", with silence before and after.
 fn cut_off_word() -> Performance {
@@ -51,4 +55,38 @@ test "a word at the very end of the longest WAV file has its row" {
   )
   expect file.utf8_lossy().lines()[1].replace("\t", " ")
     == "4294967255 4294967258 4294967255 4294967258 4 1 1 English End"
+}
+
+// What a reader of tables might take for something other than text.
+const marks: List<Text> = [`"`, "'", ",", ";", `\`, "“", "\u{feff}", "\u{301}", "#", "a", "ṣ"]
+
+type Mark = Int where 0 <= it < 11
+type Marks = List<Mark> where 1 <= it.size <= 4
+type Phrase = List<Marks> where 1 <= it.size <= 2
+
+fn spelling(word: Marks) -> Text { word.map(mark => marks[mark]).join("") }
+
+test "an ordinary reader gets a row for each lit word, spelled as it is in the book" (
+  name: Marks,
+  phrases: List<Phrase>,
+) {
+  language = spelling(name)
+  var text = "languages {language} Igbo\npage 1\nsentence\nsample {language} a\n"
+  var expected = List<List<Text>>()
+  for index, phrase in phrases {
+    word = phrase.map(spelling).join(" ")
+    text.add("{index} {index + 1} {word}\n")
+    (on, off) = ("{399 + index}", "{400 + index}")
+    expected.push([on, off, on, off, "1", "1", "{index + 1}", language, word])
+  }
+
+  sample = wav_file(one_per_ms, List.filled(phrases.size + 1, u8('a')))
+  source = parse_book("{text}sample Igbo a", _ => copy sample)
+  timing = Timing { settle_ms: 400, release_ms: 50 }
+  events = script.parse("0 turn 1", source)
+  performance = simulation.run(Tables(source.pages), source.format, timing, events)
+
+  var file = List<u8>()
+  _ = write_timeline(source, performance, piece => file.extend(piece))
+  expect csv.rows(file.utf8_lossy(), '\t')[1..] == expected
 }
