@@ -2,7 +2,6 @@
 
 ## Open questions
 - **Should very short waits be allowed?** They are, though at 3 ms or less they can't hide a flicker's swings, and rules 3 and 4 then fail. With such a `--settle` the swings alone get a page read, and with such a `--release` they stop the story. Both could be made to start at 4.
-- **Will the timeline be opened in a spreadsheet?** Words are printed as they are, so a reader that treats `"` as a quote joins the rows of a piece of dialogue. Quoting them would mend that, but would show the extra quotes to tools such as `cut`.
 
 ## Rules that must always hold
 1. A word is lit only while its own sound is playing, and for all of that time.
@@ -12,6 +11,7 @@
 5. A page that's left open is read once, in order, just as it was recorded.
 6. The book plays in a small, fixed amount of working memory, however long the story is.
 7. A run never damages the files that it reads, changes no file but the `--sound` file, and never leaves half of that.
+8. A reader that follows the usual quoting rule gets one row of nine fields for each time that a word is lit, with the word and its language exactly as the book spells them.
 
 ## Other rules
 - A page is "merely flipped past" until it has lain open for the settling time, which is 400 ms unless `--settle` changes it. A sensor that never stays steady for that long never gets its page read.

@@ -50,7 +50,9 @@ The timeline goes to standard output, with a tab-separated line for each time th
     on_ms  off_ms  on_frame  off_frame  page  sentence  word  language  text
     559    809     4472      6472       1     1         1     English   This
 
-Nothing is quoted, so tell a spreadsheet to treat `"` as plain text. The frames are exact positions in the sound, and `off_frame` is the first dark one. Standard error says how much memory the book needs: the demo's cues take 256 bytes. Between calls, the firmware keeps 128 bytes for any book, in a 64-bit build. An hour of a 300-page book takes under half a second, from reading its samples to saving the sound.
+A word or a language's name that has a straight double quote is printed between double quotes, with its own doubled, as a spreadsheet expects. So `"I` becomes `"""I"`. No other field is quoted, and nothing is in a book or a script.
+
+The frames are exact positions in the sound, and `off_frame` is the first dark one. Standard error says how much memory the book needs: the demo's cues take 256 bytes. Between calls, the firmware keeps 128 bytes for any book, in a 64-bit build. An hour of a 300-page book takes under half a second, from reading its samples to saving the sound.
 
 The exit code is 1 for a mistake in the book or the script, 2 for a wrong option or a file that can't be read, and 3 if the output can't be written.
 
@@ -78,6 +80,7 @@ These hold for every book, script and pair of waits, however large the book or l
 
 ## What's only tested
 - That the book, the script and the samples are read as they were meant: which page, time, word and sound each line gives, and which mistakes are refused. Whole runs on small generated books are compared with a plain model, from the text to the output's bytes. Large books and scripts have tests of their own, and an hour's sound is rebuilt from its timeline alone.
+- That an ordinary reader of tab-separated files gets back each row, with its word and language as the book spells them.
 - The WAV header and padding, and that a word that's lit without a break gets one row and not several.
 - That the bytes reach the disk and standard output, that a link to an input is recognized, that the timeline isn't sent into an input or the sound's file, and that a crash or a failing disk leaves the old sound file or the new one.
 - The options, their defaults, the messages and the exit codes.

@@ -32,6 +32,10 @@ type Moves = List<(Delay, Move)> where it.size <= 30
 
 const names = ["English", "Igbo"]
 
+// A sentence's words, as the book spells them and as the timeline prints them.
+const spelled = [`"Yam,`, `please!"`, `Tortoise's`]
+const printed = [`"""Yam,"`, `"please!"""`, `Tortoise's`]
+
 // Neither this rate nor this size of frame is a round number.
 const rate = 2205
 const format = wav.Format { rate, channels: 1, depth: 3 }
@@ -78,7 +82,7 @@ fn book_of(story: Story) -> book.Book {
 fn Speech.timings(self) -> Text {
   var text = "", ms = 0
   for word, (gap, length) in @words {
-    text.add("{ms + gap} {ms + gap + length} w{word}\n")
+    text.add("{ms + gap} {ms + gap + length} {spelled[word]}\n")
     ms += gap + length
   }
 
@@ -205,8 +209,8 @@ fn timeline_of(played: [Frame?]) -> List<Text> {
         off += 1
       }
 
-      label = "{frame.page + 1}\t{frame.sentence + 1}\t{word + 1}\t{names[frame.language]}\tw{word}"
-      rows.push("{ms_of(on)}\t{ms_of(off)}\t{on}\t{off}\t{label}")
+      label = "{frame.page + 1}\t{frame.sentence + 1}\t{word + 1}\t{names[frame.language]}"
+      rows.push("{ms_of(on)}\t{ms_of(off)}\t{on}\t{off}\t{label}\t{printed[word]}")
     }
 
     on = off

@@ -100,7 +100,15 @@ spec fn row_of(source: Book, passage: Passage) -> [u8] {
   language = if place.language is :first { source.languages.first } else { source.languages.second }
   "{on * 1000 / source.format.rate}\t{off * 1000 / source.format.rate}\t".bytes
     + "{on}\t{off}\t{place.page + 1}\t{place.sentence + 1}\t{word + 1}\t".bytes
-    + "{language}\t{lit.text}\n".bytes
+    + field_of(language.bytes)
+    + ['\t']
+    + field_of(lit.text.bytes)
+    + ['\n']
+}
+
+spec fn field_of(text: [u8]) -> [u8] {
+  if not text.has('"') { return text }
+  ['"'] + text.replace(['"'], ['"', '"']) + ['"']
 }
 
 // Writes a line of tab-separated values for each time that a word is lit.
@@ -125,10 +133,16 @@ fn write_row<E>(source: Book, passage: Passage, edit written: Written, add: fn([
   recording = source.pages[place.page].sentences[place.sentence].recording(place.language)
   times = "{source.format.ms_at(passage.at)}\t{source.format.ms_at(passage.end())}\t"
   numbers = "{passage.at}\t{passage.end()}\t{place.page + 1}\t{place.sentence + 1}\t{word + 1}\t"
-  label = "{source.languages.name(place.language)}\t{recording.words[word].text}\n"
+  label = "{field(source.languages.name(place.language))}\t{field(recording.words[word].text)}\n"
   put(times, edit written, add)
   put(numbers, edit written, add)
   put(label, edit written, add)
+}
+
+// A reader would take a bare " for the start of a field that runs on through tabs and lines. The
+// csv library's writer isn't used, as it also quotes a field that starts with U+FEFF.
+fn field(text: Str) -> Text {
+  if text.has('"') { `"` + text.replace(`"`, `""`) + `"` } else { text }
 }
 
 // All output has to go through here, as a proof can't see a direct call of `add`.
