@@ -173,7 +173,7 @@ fn with_story(book_text: Str, turns: Str, scene: fn()) {
 }
 
 // Takes the timeline's rows with a | for each tab.
-fn expect_outputs(options: Str, rows: [Str], sound: [(u8, Int)]) {
+fn expect_outputs(options: Str, rows: [Text], sound: [(u8, Int)]) {
   var timeline = "on_ms|off_ms|on_frame|off_frame|page|sentence|word|language|text\n"
   for row in rows { timeline.add("{row}\n") }
 
@@ -199,7 +199,7 @@ test "dialogue's quotes are doubled, inside quotes" with scenarios {
     10 20 ń
     20 30 pa
     """
-  rows = [
+  rows: List<Text> = [
     `399|409|3192|3272|1|1|1|English|"""I"`,
     `409|419|3272|3352|1|1|2|English|am`,
     `419|429|3352|3432|1|1|3|English|"hungry,"""`,
@@ -222,7 +222,7 @@ test "a language's name is quoted too, and other marks are left alone" with scen
     0 10 "Rárá!"
     10 20 ni "Ìjàpá" wí
     """
-  rows = [
+  rows: List<Text> = [
     `399|409|3192|3272|1|1|1|English|“Don't,”`,
     `409|419|3272|3352|1|1|2|English|'no'`,
     `419|424|3352|3392|1|1|3|English|""""`,
@@ -231,5 +231,74 @@ test "a language's name is quoted too, and other marks are left alone" with scen
   ]
   with_story(story, "0 turn 1\n424 language \"Yoruba\"", () => {
     expect_outputs("", rows, [('.', 399), ('A', 25), ('C', 32)])
+  })
+}
+
+const three_pages = """
+  languages English Yoruba
+  page 1
+    sentence
+      sample English A
+        0 16 This
+        20 36 is
+        40 56 Tortoise.
+      sample Yoruba B
+        0 26 Ìjàpá
+        30 56 nìyí.
+  page 2
+    sentence
+      sample English C
+        0 16 He
+        16 32 ate.
+      sample Yoruba D
+        0 16 Ó
+        16 32 jẹun.
+  page 3
+    sentence
+      sample English E
+        0 16 He
+        16 32 slept.
+      sample Yoruba F
+        0 16 Ó
+        16 32 sùn.
+  """
+
+// In each of these, page 2 only ever shows in a flicker's swings.
+const flip_onward = "0 turn 1\n100 turn 2 flicker 20\n119 turn 3"
+const flip_back = "0 turn 1\n10 turn 2 flicker 20\n29 turn 1"
+
+test "a settling time that one swing would fill is refused" with scenarios {
+  with_story(three_pages, flip_onward, () => {
+    expect run_command("{play} --settle 3")
+      == refusal(2, "--settle must be 4 to 65535 (see --help)")
+    expect read_file_bytes("out.wav") is none
+  })
+}
+
+test "a release time that one swing would fill is refused" with scenarios {
+  with_story(three_pages, flip_back, () => {
+    expect run_command("{play} --settle 4 --release 3")
+      == refusal(2, "--release must be 4 to 65535 (see --help)")
+    expect read_file_bytes("out.wav") is none
+  })
+}
+
+const first_page_rows: List<Text> = [
+  "3|19|24|152|1|1|1|English|This",
+  "23|39|184|312|1|1|2|English|is",
+  "43|59|344|472|1|1|3|English|Tortoise.",
+]
+
+test "with the shortest waits, a flicker doesn't get a page read" with scenarios {
+  rows = first_page_rows
+    + ["122|138|976|1104|3|1|1|English|He", "138|154|1104|1232|3|1|2|English|slept."]
+  with_story(three_pages, flip_onward, () => {
+    expect_outputs("--settle 4 --release 4", rows, [('.', 3), ('A', 64), ('.', 55), ('E', 32)])
+  })
+}
+
+test "with the shortest waits, a flicker doesn't stop a page" with scenarios {
+  with_story(three_pages, flip_back, () => {
+    expect_outputs("--settle 4 --release 4", first_page_rows, [('.', 3), ('A', 64)])
   })
 }
