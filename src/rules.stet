@@ -20,6 +20,32 @@ pub proof fn only_the_open_page_is_heard(session: Session, frame: Int, place: Pl
   is_open_while_stopped_on(session.readings(ms + 1), session.timing, place.page, ms + 1)
 }
 
+// No page opens in the swings of a flicker, and neither of the two that they show is dropped.
+// `events` is the script as far as the turn that flickers.
+pub proof fn a_flicker_starts_and_stops_nothing(session: Session, events: [Event], ms: Int) {
+  require events.last() is some(turn)
+    and turn.action is :turn(_, flicker_ms)
+    and turn.at_ms <= ms < turn.at_ms + flicker_ms
+
+  spec start = events[events.size - 1].at_ms
+  spec from = inputs.steady_reading(events[..events.size - 1], session.pages.size)
+  spec to = inputs.steady_reading(events, session.pages.size)
+
+  // It's a turn to somewhere else, and nothing has moved the sensors since.
+  require from != to and every now in start..=ms {
+    session.reading_at(now) == inputs.reading_after(events, session.pages.size, now)
+  }
+
+  // The first swing would add to an earlier showing of the new page, or absence of the old one.
+  require ms >= start + 3 or session.reading_at(start - 1) == from
+
+  spec was_open = session.page_at(ms - 1)
+  claim session.page_at(ms) is none or session.page_at(ms) == was_open
+  claim if was_open == from or was_open == to { session.page_at(ms) == was_open }
+
+  ignores_later_readings(session.readings(ms), session.readings(ms + 1), session.timing, ms)
+}
+
 // After a switch, the very next frame starts the match of the last sentence that was heard, even if
 // the page had ended, and whatever the sensors did while it stayed open.
 pub proof fn a_switch_resumes_at_the_match(
