@@ -23,6 +23,10 @@ fn with_book(scene: fn()) {
   })
 }
 
+fn after_silence(ms: Size, sound: [u8]) -> List<u8> {
+  wav_file(one_per_ms, concat([List.filled(ms, u8(128)), sound]))
+}
+
 fn refusal(exit_code: Int, message: Str) -> CommandResult {
   CommandResult { exit_code, stderr: "talking-book: {message}\n" }
 }
@@ -40,16 +44,15 @@ test "a child flips past a page, stops on another and switches language" with sc
 
       """
     expect outcome.stderr.starts_with("The book needs 31 bytes of sound and 176 of cues")
-    sound = concat([List.filled(798, u8(128)), "abcdefgGHIJKL"])
-    expect read_file_bytes("out.wav") == wav_file(one_per_ms, sound)
+    expect read_file_bytes("out.wav") == after_silence(798, "abcdefgGHIJKL")
   })
 }
 
 test "a script with an old Mac's line endings is played like any other" with scenarios {
   with_book(() => {
     write_file("turns", "# She opens the book.\r0 turn 2\r")
-    expect run_command("{play} --settle 1").exit_code == 0
-    expect read_file_bytes("out.wav") == wav_file(one_per_ms, "mno")
+    expect run_command("{play} --settle 4").exit_code == 0
+    expect read_file_bytes("out.wav") == after_silence(3, "mno")
   })
 }
 
@@ -57,8 +60,8 @@ test "a script can name Yorùbá, though its accents were typed another way" wit
   with_book(() => {
     write_file("story/book.txt", small_book_text.replace("Yoruba", "Yor\u{f9}b\u{e1}"))
     write_file("turns", "0 language Yoru\u{300}ba\u{301}\n0 turn 2")
-    expect run_command("{play} --settle 1").exit_code == 0
-    expect read_file_bytes("out.wav") == wav_file(one_per_ms, "MNO")
+    expect run_command("{play} --settle 4").exit_code == 0
+    expect read_file_bytes("out.wav") == after_silence(3, "MNO")
   })
 }
 
@@ -71,9 +74,9 @@ test "a refrain's sound is counted once, though it's named with and without ./" 
 
 test "the two waits can be set, but not to nothing" with scenarios {
   with_book(() => {
-    write_file("turns", "0 turn 1\n2 close")
-    expect run_command("{play} --settle 1 --release 3").exit_code == 0
-    expect read_file_bytes("out.wav") == wav_file(one_per_ms, "abcd")
+    write_file("turns", "0 turn 1\n5 close")
+    expect run_command("{play} --settle 4 --release 5").exit_code == 0
+    expect read_file_bytes("out.wav") == after_silence(3, "abcdef")
     expect run_command("{play} --settle 0").exit_code == 2
     expect run_command("{play} --release 0").exit_code == 2
   })
@@ -97,8 +100,7 @@ test "a page goes quiet once it has been gone for 50 ms, and not before" with sc
     write_file("story/xyz", wav_file(one_per_ms, story))
     write_file("turns", "0 turn 4\n410 close\n459 turn 4\n500 close")
     expect run_command(play).exit_code == 0
-    expect read_file_bytes("out.wav")
-      == wav_file(one_per_ms, concat([List.filled(399, u8(128)), story[..150]]))
+    expect read_file_bytes("out.wav") == after_silence(399, story[..150])
   })
 }
 

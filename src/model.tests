@@ -12,7 +12,8 @@ import ./wav
 
 type Gap = Int where 0 <= it <= 2
 type Length = Int where 1 <= it <= 4
-type Delay = Int where 0 <= it <= 12
+type Wait = Int where 4 <= it <= 7
+type Delay = Int where 0 <= it <= 15
 type PageIndex = Int where 0 <= it <= 2
 
 // Each word is the pause before it and its length, in milliseconds.
@@ -158,7 +159,7 @@ fn rest_of_page(story: Story, page: Int, from_sentence: Int, language: Int) -> L
   frames
 }
 
-fn open_page(seen: [Int?], was_open: Int?, settle: Length, release: Length) -> Int? {
+fn open_page(seen: [Int?], was_open: Int?, settle: Wait, release: Wait) -> Int? {
   page = seen[seen.size - 1]
   if page is not none and seen.last_items(settle).count(each => each == page) == settle {
     return page
@@ -167,7 +168,7 @@ fn open_page(seen: [Int?], was_open: Int?, settle: Length, release: Length) -> I
   if seen.last_items(release).has(was_open) { was_open } else { none }
 }
 
-fn model(story: Story, moves: Moves, settle: Length, release: Length) -> List<Frame?> {
+fn model(story: Story, moves: Moves, settle: Wait, release: Wait) -> List<Frame?> {
   inputs = inputs_of(moves)
   var played = List<Frame?>(), queue = List<Frame>(), seen = List<Int?>()
   var current = Input { page: none, language: 0 }, sentence = 0
@@ -233,8 +234,8 @@ fn sound_of(played: [Frame?]) -> List<u8> {
 test "the sound and the timeline match the model" (
   story: Story,
   moves: Moves,
-  settle: Length,
-  release: Length,
+  settle: Wait,
+  release: Wait,
 ) {
   if story.all(page => page.is_empty()) {
     expect book_of(story) fails lines.Mistake { message: "the book has no sentences", .. }

@@ -3,7 +3,7 @@ import ./helpers { small_book }
 fn perform(script_text: Str) -> Performance {
   source = small_book()
   events = script.parse(script_text, source)
-  run(Tables(source.pages), source.format, Timing { settle_ms: 4, release_ms: 2 }, events)
+  run(Tables(source.pages), source.format, Timing { settle_ms: 4, release_ms: 4 }, events)
 }
 
 // Returns the sound of each millisecond, with a dot for silence.
@@ -22,8 +22,8 @@ test "a run lasts until the script is over and the book is silent" {
   expect heard("") == ""
   expect heard("0 turn 1") == "...abcdefghij"
   expect heard("0 turn 3") == "..."
-  expect heard("0 turn 1\n5 close") == "...abc"
-  expect heard("0 turn 2\n9 close") == "...mno...."
+  expect heard("0 turn 1\n5 close") == "...abcde"
+  expect heard("0 turn 2\n9 close") == "...mno......"
 }
 
 test "a page waits for its flicker to end" {
@@ -60,13 +60,13 @@ test "a switch and a turn still work after more than an hour" {
     "{passage.at - 4_200_000}{sound[passage.burst.address..][..passage.burst.frames].utf8_lossy()}"
   })
 
-  expect late.join(" ") == "3a 4bc 6de 8f 9gh 11G 12HI 16M 17NO"
+  expect late.join(" ") == "3a 4bc 6de 8f 9gh 11G 12HIJK 16M 17NO"
   expect performance.frames == 4_200_019
 }
 
 test "a run that outlasts a WAV file fails" {
   fastest = wav.Format { rate: 0xffff_ffff, channels: 1, depth: 1 }
   events = [Event { at_ms: 0, action: :turn(0, 0) }]
-  timing = Timing { settle_ms: 2000, release_ms: 1 }
+  timing = Timing { settle_ms: 2000, release_ms: 4 }
   expect run(Tables(small_book().pages), fastest, timing, events) fails TooLong {}
 }
