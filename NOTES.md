@@ -1,7 +1,7 @@
 # Notes
 
 ## Open questions
-- **Should very short waits be allowed?** They are, though at 3 ms or less they can't hide a flicker's swings, and rules 3 and 4 then fail. With such a `--settle` the swings alone get a page read, and with such a `--release` they stop the story. Both could be made to start at 4.
+There are none.
 
 ## Rules that must always hold
 1. A word is lit only while its own sound is playing, and for all of that time.
@@ -12,6 +12,7 @@
 6. The book plays in a small, fixed amount of working memory, however long the story is.
 7. A run never damages the files that it reads, changes no file but the `--sound` file, and never leaves half of that.
 8. A reader that follows the usual quoting rule gets one row of nine fields for each time that a word is lit, with the word and its language exactly as the book spells them.
+9. With any waits that are accepted, the swings of a single flicker never get a page read, and never stop one.
 
 ## Other rules
 - A page is "merely flipped past" until it has lain open for the settling time, which is 400 ms unless `--settle` changes it. A sensor that never stays steady for that long never gets its page read.
@@ -26,7 +27,7 @@
 - A language's name has to match in case and accents, but not in how its accents were typed. The timeline spells it as the book's first line does.
 - A `turn`, `close` or `sensor` line ends any flicker that's still going on.
 - A flicker's swings count like any other reading. So one that's cut short by a turn back to the old page can give that page a start of up to 3 ms.
-- `--settle` and `--release` are from 1 to 65,535 ms, as the firmware counts them in 16 bits.
+- `--settle` and `--release` are from 4 to 65,535 ms, as each has to outlast a flicker's 3 ms swing, and the firmware counts them in 16 bits.
 - A word's times are rounded up to a frame, and the timeline's milliseconds are rounded down.
 - A sample has to be inside the book's folder. It may have no words, as a sound effect doesn't, and one that's named twice is stored once, even by another path or a symbolic link. A copy or a hard link is another sample.
 - No book is refused for its size in memory. Each run reports the memory that the book needs.

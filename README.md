@@ -40,7 +40,7 @@ Each line is a time in milliseconds and an action, in order of time. The book st
 | `1520 language Yoruba` | The language switch is set. |
 | `5000 close` | Every sensor goes off. This can `flicker` too. |
 
-The sensors show a page when its own is the only one on. Once they've shown it for 400 ms without a break (`--settle MS`), it's read from the top. Once they haven't shown it at all for 50 ms (`--release MS`), it goes quiet.
+The sensors show a page when its own is the only one on. Once they've shown it for 400 ms without a break (`--settle MS`), it's read from the top. Once they haven't shown it at all for 50 ms (`--release MS`), it goes quiet. Each wait can be from 4 to 65,535 ms, since a shorter one couldn't hide a flicker.
 
 ## What comes out
 The sound goes to the `--sound` file. **Any file of that name is replaced without asking,** even a spare recording in the book's folder. The run is only refused if it reads that file or prints to it.
@@ -61,6 +61,7 @@ These hold for every book, script and pair of waits, however large the book or l
 
 **What the child hears** (src/rules.stet)
 - A page is only heard if the sensors showed it for the whole settling time without a break, and since then it has never been gone for the release time and no other page has settled. Having settled on an earlier visit isn't enough.
+- While the sensors swing in a flicker, no page opens, and neither of the two pages is dropped. That leaves out the first swing if the sensors weren't showing the old page just before it, as when one flicker cuts into another. A swing can also add its 3 ms to steady readings that follow it.
 - What's heard is in the language that the switch is set to in that millisecond.
 - After a switch on a page that has been heard and is still open, the next frame is the first of the sentence that matches the last one heard. That's so during a flicker, in the release time and after the page has ended.
 - A page opens as soon as it settles. While it stays open and the language stays the same, it's read once from the top, with nothing skipped or repeated and no gaps.

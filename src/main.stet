@@ -17,7 +17,7 @@ import ./session { Session }
 import ./simulation { Performance, is_whole_run }
 
 // This has the range of a sensors.Wait, but for a u16, cli would tell the user that 0 is allowed.
-type Milliseconds = Int where 1 <= it <= 65_535
+type Milliseconds = Int where 4 <= it <= 65_535
 
 // Plays a bilingual sound book as a child turns its pages, and prints a timeline of lit words.
 data Options {

@@ -72,23 +72,24 @@ test "a refrain's sound is counted once, though it's named with and without ./" 
   })
 }
 
-test "the two waits can be set, but not to nothing" with scenarios {
+test "the two waits can be set" with scenarios {
   with_book(() => {
     write_file("turns", "0 turn 1\n5 close")
     expect run_command("{play} --settle 4 --release 5").exit_code == 0
     expect read_file_bytes("out.wav") == after_silence(3, "abcdef")
-    expect run_command("{play} --settle 0").exit_code == 2
-    expect run_command("{play} --release 0").exit_code == 2
   })
 }
 
 test "a wait that's out of range is told the true range" with scenarios {
   with_book(
     () => for option in ["--settle", "--release"] {
+      help = run_command("--help").stdout.lines()
+      expect help.any(line => line.contains(option) and line.contains("(4 to 65535)"))
+      expect run_command("{play} {option} 4").exit_code == 0
       expect run_command("{play} {option} 65535").exit_code == 0
-      for wait in [-1, 0, 65_536] {
+      for wait in [-1, 0, 1, 2, 3, 65_536] {
         expect run_command("{play} {option} {wait}")
-          == refusal(2, "{option} must be 1 to 65535 (see --help)")
+          == refusal(2, "{option} must be 4 to 65535 (see --help)")
       }
     }
   )

@@ -4,7 +4,8 @@
 // The page that the sensors show, or none if the book is shut or a leaf is in the air.
 pub type Reading = Size?
 
-pub type Wait = u16 where it >= 1  // In milliseconds.
+// In milliseconds. A wait has to outlast one swing of a flicker, or it couldn't hide it.
+pub type Wait = u16 where it >= 4
 
 pub data Timing {
   settle_ms: Wait,   // A page is read once it has shown for this long without a break.
