@@ -172,10 +172,20 @@ fn report_error(exit_code: u8, message: Str) -> u8 {
   io.report(exit_code, "talking-book: {system.unquoted_line(message)}")
 }
 
+// By itself, cli leaves out a wait's range if the value is huge or isn't a whole number.
+fn with_wait_range(problem: cli.Error) -> cli.Error {
+  if problem.reason is :invalid | :bad_number
+      and problem.name.unquoted() is "--settle" | "--release" {
+    return cli.invalid("talking-book", "{problem.name} must be 4 to 65535")
+  }
+
+  problem
+}
+
 fn main() -> u8 {
   claim never uses files except [run]
 
-  options = cli.read<Options>("talking-book") catch e { return cli.report(e) }
+  options = cli.read<Options>("talking-book") catch e { return cli.report(with_wait_range(e)) }
   run(options) catch failure {
     return match failure {
       :mistake(message) => report_error(1, message)

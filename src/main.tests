@@ -95,6 +95,16 @@ test "a wait that's out of range is told the true range" with scenarios {
   )
 }
 
+test "a wait that's huge or isn't a whole number is told the range too" with scenarios {
+  option = each("--settle", "--release")
+  wait = each("99999999999999999999", "-99999999999999999999", "3.5", "400ms", "long", "")
+  with_book(() => {
+    expect run_command("{play} {option}={wait}")
+      == refusal(2, "{option} must be 4 to 65535 (see --help)")
+    expect read_file_bytes("out.wav") is none
+  })
+}
+
 test "a page goes quiet once it has been gone for 50 ms, and not before" with scenarios {
   with_book(() => {
     story = List.filled(200, u8('s'))
