@@ -315,3 +315,18 @@ test "with the shortest waits, a flicker doesn't stop a page" with scenarios {
     expect_outputs("--settle 4 --release 4", first_page_rows, [('.', 3), ('A', 64)])
   })
 }
+
+test "a switch wakes a finished page that's in its release time" with scenarios {
+  rows: List<Text> = [
+    "399|415|3192|3320|1|1|1|English|This",
+    "419|435|3352|3480|1|1|2|English|is",
+    "439|455|3512|3640|1|1|3|English|Tortoise.",
+    "1010|1036|8080|8288|1|1|1|Yoruba|Ìjàpá",
+    "1040|1049|8320|8392|1|1|2|Yoruba|nìyí.",
+    "1399|1415|11192|11320|2|1|1|Yoruba|Ó",
+    "1415|1431|11320|11448|2|1|2|Yoruba|jẹun.",
+  ]
+  with_story(three_pages, "0 turn 1\n1000 turn 2\n1010 language Yoruba", () => {
+    expect_outputs("", rows, [('.', 399), ('A', 64), ('.', 547), ('B', 39), ('.', 350), ('D', 32)])
+  })
+}
