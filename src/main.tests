@@ -330,3 +330,15 @@ test "a switch wakes a finished page that's in its release time" with scenarios 
     expect_outputs("", rows, [('.', 399), ('A', 64), ('.', 547), ('B', 39), ('.', 350), ('D', 32)])
   })
 }
+
+test "a long sentence has a row for each word, and nothing else" with scenarios {
+  var story = "languages English Yoruba\npage 1\nsentence\nsample English A\n", rows = List<Text>()
+  for word in 1..=45 {
+    story.add("{word - 1} {word} w{word}\n")
+    (on, off) = (398 + word, 399 + word)
+    rows.push("{on}|{off}|{8 * on}|{8 * off}|1|1|{word}|English|w{word}")
+  }
+
+  story.add("sample Yoruba C\n0 10 Ìjàpá\n")
+  with_story(story, "0 turn 1", () => expect_outputs("", rows, [('.', 399), ('A', 64)]))
+}
