@@ -75,7 +75,8 @@ These hold for every book, script and pair of waits, however large the book or l
 - The firmware's polling and playing never allocate memory.
 
 **The files**
-- Between its header and its padding, the sound is the frames that were played, each at its own time, with silence elsewhere. The timeline has a row for each stretch of a lit word that the run logged, with that stretch's times and word, and no others. Both proofs follow the bytes that go through `put` in src/output.stet, and wouldn't see a write that went around it.
+- Between its header and its padding, the sound is the frames that were played, each at its own time, with silence elsewhere. That proof follows the bytes that go through `put` in src/output.stet, and wouldn't see a write that went around it.
+- A run that succeeds prints the timeline's heading, a row for each stretch of a lit word that the run logged, and nothing else. Each row has that stretch's times, and its word and language, quoted as above.
 - A script that's accepted has an event for each line that was found in it, in order of time, and names only pages that the book has. Finding the lines is only tested.
 - No file is read until the system has said that it isn't the `--sound` file. That's the only file that's saved, and only once the book and the script have been read and the run has succeeded. The timeline is printed after that.
 

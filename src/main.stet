@@ -105,13 +105,11 @@ fn write_outputs(sound: Path, source: Book, performance: Performance) {
   claim never uses Console except [io.with_stdout]
   claim before io.save_with(path, _, _) { path == sound }
   claim before io.with_stdout(_) { io.save_with returned _ }
-  claim if succeeds {
-    output.write_sound(source, performance, _) returned _
-      and output.write_timeline(source, performance, _) returned _
-  }
+  claim if succeeds { output.write_sound(source, performance, _) returned _ }
+  claim if succeeds { io.printed() == output.timeline_of(source, performance) }
 
   io.save_with(sound, add => { _ = output.write_sound(source, performance, add) })
-  io.with_stdout(add => { _ = output.write_timeline(source, performance, add) })
+  io.with_stdout(add => output.write_timeline(source, performance, add))
 }
 
 fn report_memory(source: Book, tables: Tables, timing: sensors.Timing) {
@@ -147,6 +145,7 @@ fn run(options: Options) fails Failure {
   }
 
   claim if succeeds { write_outputs returned _ }
+  claim write_outputs.calls.size <= 1
 
   if is_standard_output(options.sound.path()) {
     fail :bad_path("the timeline would be lost, as it goes to the --sound file")
@@ -184,6 +183,8 @@ fn with_wait_range(problem: cli.Error) -> cli.Error {
 
 fn main() -> u8 {
   claim never uses files except [run]
+  claim never uses Console except [cli.read, cli.report, run]
+  claim run.calls.size <= 1
 
   options = cli.read<Options>("talking-book") catch e { return cli.report(with_wait_range(e)) }
   run(options) catch failure {

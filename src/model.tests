@@ -249,7 +249,7 @@ test "the sound and the timeline match the model" (
 
   var sound = List<u8>(), timeline = List<u8>()
   _ = output.write_sound(source, performance, piece => sound.extend(piece))
-  _ = output.write_timeline(source, performance, piece => timeline.extend(piece))
+  output.write_timeline(source, performance, piece => timeline.extend(piece))
 
   played = model(story, moves, settle, release)
   expect timeline.utf8_lossy().lines()[1..].join("\n") == timeline_of(played).join("\n")

@@ -88,6 +88,12 @@ fn write_silence<E>(
   put(block[..size % block.size], edit written, add)
 }
 
+// All of the sound has to go through here, as a proof can't see a direct call of `add`.
+fn put<E>(piece: [u8], edit written: Written, add: fn([u8]) fails E) {
+  add(piece)
+  written = proof_only(written + piece)
+}
+
 // A passage's line in the timeline, which it only has if a word is lit.
 spec fn row_of(source: Book, passage: Passage) -> [u8] {
   opaque
@@ -111,42 +117,31 @@ spec fn field_of(text: [u8]) -> [u8] {
   ['"'] + text.replace(['"'], ['"', '"']) + ['"']
 }
 
-// Writes a line of tab-separated values for each time that a word is lit.
-pub fn write_timeline<E>(source: Book, performance: Performance, add: fn([u8]) fails E) -> Written {
-  claim if succeeds {
-    result
-      == timeline_heading.bytes + performance.passages.flat_map(passage => row_of(source, passage))
-  }
-
-  var written: Written = proof_only([])
-  put(timeline_heading, edit written, add)
-  for passage in performance.passages { write_row(source, passage, edit written, add) }
-
-  written
+pub spec fn timeline_of(source: Book, performance: Performance) -> [u8] {
+  timeline_heading.bytes + performance.passages.flat_map(passage => row_of(source, passage))
 }
 
-fn write_row<E>(source: Book, passage: Passage, edit written: Written, add: fn([u8]) fails E) {
-  claim if succeeds { written == old written + row_of(source, passage) }
+// Writes a line of tab-separated values for each time that a word is lit. Its caller claims that
+// just `timeline_of` is printed, and that proof needs one call of `add` for each passage.
+pub fn write_timeline<E>(source: Book, performance: Performance, add: fn([u8]) fails E) {
+  add(timeline_heading)
+  for passage in performance.passages { add(format_row(source, passage)) }
+}
 
-  word = passage.burst.lit_word else return
+fn format_row(source: Book, passage: Passage) -> Text {
+  claim result.bytes == row_of(source, passage)
+
+  word = passage.burst.lit_word else return ""
   place = passage.burst.place
   recording = source.pages[place.page].sentences[place.sentence].recording(place.language)
   times = "{source.format.ms_at(passage.at)}\t{source.format.ms_at(passage.end())}\t"
   numbers = "{passage.at}\t{passage.end()}\t{place.page + 1}\t{place.sentence + 1}\t{word + 1}\t"
   label = "{field(source.languages.name(place.language))}\t{field(recording.words[word].text)}\n"
-  put(times, edit written, add)
-  put(numbers, edit written, add)
-  put(label, edit written, add)
+  times + numbers + label
 }
 
 // A reader would take a bare " for the start of a field that runs on through tabs and lines. The
 // csv library's writer isn't used, as it also quotes a field that starts with U+FEFF.
 fn field(text: Str) -> Text {
   if text.has('"') { `"` + text.replace(`"`, `""`) + `"` } else { text }
-}
-
-// All output has to go through here, as a proof can't see a direct call of `add`.
-fn put<E>(piece: [u8], edit written: Written, add: fn([u8]) fails E) {
-  add(piece)
-  written = proof_only(written + piece)
 }

@@ -40,7 +40,7 @@ test "a frame is written whole, with the right silence, in every format" {
 
 test "the timeline has only the words, counted from 1" {
   var file = List<u8>()
-  _ = write_timeline(small_book(), cut_off_word(), piece => file.extend(piece))
+  write_timeline(small_book(), cut_off_word(), piece => file.extend(piece))
   expect file.utf8_lossy() == timeline_heading + "5001\t5003\t5001\t5003\t1\t2\t1\tYoruba\tÌjàpá\n"
 }
 
@@ -48,7 +48,7 @@ test "a word at the very end of the longest WAV file has its row" {
   place = book.Place { page: 3, sentence: 0, language: :first }
   last = Passage { at: 4_294_967_255, burst: Burst { place, address: 26, frames: 3, lit_word: 0 } }
   var file = List<u8>()
-  _ = write_timeline(
+  write_timeline(
     small_book(),
     Performance { passages: [last], frames: last.end() },
     piece => file.extend(piece),
@@ -87,6 +87,6 @@ test "an ordinary reader gets a row for each lit word, spelled as it is in the b
   performance = simulation.run(Tables(source.pages), source.format, timing, events)
 
   var file = List<u8>()
-  _ = write_timeline(source, performance, piece => file.extend(piece))
+  write_timeline(source, performance, piece => file.extend(piece))
   expect csv.rows(file.utf8_lossy(), '\t')[1..] == expected
 }
