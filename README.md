@@ -75,7 +75,7 @@ These hold for every book, script and pair of waits, however large the book or l
 - The firmware's polling and playing never allocate memory.
 
 **The files**
-- Between its header and its padding, the sound is the frames that were played, each at its own time, with silence elsewhere. That proof follows the bytes that go through `put` in src/output.stet, and wouldn't see a write that went around it.
+- Between its header and its padding, the sound is the frames that were played, each at its own time, with silence elsewhere. The sound's writer runs once, and gives out no byte beyond those, the header and the padding.
 - A run that succeeds prints the timeline's heading, a row for each stretch of a lit word that the run logged, and nothing else. Each row has that stretch's times, and its word and language, quoted as above.
 - A script that's accepted has an event for each line that was found in it, in order of time, and names only pages that the book has. Finding the lines is only tested.
 - No file is read until the system has said that it isn't the `--sound` file. That's the only file that's saved, and only once the book and the script have been read and the run has succeeded. The timeline is printed after that.
@@ -84,6 +84,7 @@ These hold for every book, script and pair of waits, however large the book or l
 - That the book, the script and the samples are read as they were meant: which page, time, word and sound each line gives, and which mistakes are refused. Whole runs on small generated books are compared with a plain model, from the text to the output's bytes. Large books and scripts have tests of their own, and an hour's sound is rebuilt from its timeline alone.
 - That an ordinary reader of tab-separated files gets back each row, with its word and language as the book spells them.
 - The WAV header and padding, and that a word that's lit without a break gets one row and not several.
+- Two lines that hand the sound on: `put` in src/output.stet, whose bytes are only counted, and the call of `io.save_with` in src/main.stet. No proof would see the first change a byte, or the second add one. A test would, unless it only happened for a rare input.
 - That the bytes reach the disk and standard output, that a link to an input is recognized, that the timeline isn't sent into an input or the sound's file, and that a crash or a failing disk leaves the old sound file or the new one.
 - The options, their defaults, the messages and the exit codes.
 - The sizes of the cue tables and the working memory.

@@ -106,6 +106,7 @@ fn write_outputs(sound: Path, source: Book, performance: Performance) {
   claim before io.save_with(path, _, _) { path == sound }
   claim before io.with_stdout(_) { io.save_with returned _ }
   claim if succeeds { output.write_sound(source, performance, _) returned _ }
+  claim io.save_with.calls.size <= 1 and output.write_sound.calls.size <= 1
   claim if succeeds { io.printed() == output.timeline_of(source, performance) }
 
   io.save_with(sound, add => { _ = output.write_sound(source, performance, add) })

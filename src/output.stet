@@ -88,10 +88,20 @@ fn write_silence<E>(
   put(block[..size % block.size], edit written, add)
 }
 
-// All of the sound has to go through here, as a proof can't see a direct call of `add`.
+// All of the sound has to go through here, so that claims can say what it is.
 fn put<E>(piece: [u8], edit written: Written, add: fn([u8]) fails E) {
   add(piece)
   written = proof_only(written + piece)
+}
+
+// Is only here for its claim. `add` gets just as many bytes as go through `put`, so no write goes
+// around it.
+pub fn sound_has_no_stray_bytes(source: Book, performance: Performance) -> ProofOnly<Bool> {
+  claim result
+
+  var received = 0
+  written = write_sound(source, performance, piece => received += piece.size)
+  proof_only(received == written.size)
 }
 
 // A passage's line in the timeline, which it only has if a word is lit.
