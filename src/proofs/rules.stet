@@ -22,15 +22,6 @@ proof fn silence_keeps_the_place(
   }
 }
 
-proof fn sums_grow(lengths: [Int]) {
-  require every length in lengths { length > 0 }
-  claim every j in 0..=lengths.size {
-    every i in 0..j { lengths[..i].sum() + lengths[i] <= lengths[..j].sum() }
-  }
-
-  claim every i in 0..lengths.size { lengths[..i].sum() + lengths[i] <= lengths.sum() }
-}
-
 // The bookmark is as many frames into the page as have gone by since it opened, or at its end.
 proof fn keeps_time(session: Session, top: Place, start: Int, frame: Int) {
   require is_left_alone(session, top, start, frame)
@@ -50,18 +41,15 @@ proof fn keeps_time(session: Session, top: Place, start: Int, frame: Int) {
 
   decreases frame - start
 
-  sums_grow(lengths)
   prove session.page_at(session.ms_of(frame)) == top.page
     and session.language_at(session.ms_of(frame)) == top.language
   before = session.steer(session.bookmark(frame), session.ms_of(frame))
   if frame > start {
     keeps_time(session, top, start, frame - 1)
   } else {
-    prove session.bookmark(frame).page != top.page
     prove before.sentence == 0 and before.frames_played == 0
   }
 
-  prove after == before.advance(session.pages)
   if lengths.is_empty() { return }
   prove before.length(session.pages) == lengths[before.sentence]
 }
