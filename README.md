@@ -43,14 +43,14 @@ Each line is a time in milliseconds and an action, in order of time. The book st
 The sensors show a page when its own is the only one on. Once they've shown it for 400 ms without a break (`--settle MS`), it's read from the top. Once they haven't shown it at all for 50 ms (`--release MS`), it goes quiet. Each wait can be from 4 to 65,535 ms, since a shorter one couldn't hide a flicker.
 
 ## What comes out
-The sound goes to the `--sound` file. **Any file of that name is replaced without asking,** even a spare recording in the book's folder. The run is only refused if it reads that file or prints to it.
+The sound goes to the `--sound` file. **Any file of that name is replaced without asking,** even a spare recording in the book's folder. It's only spared if the run reads it or prints to it, and then the run is refused.
 
 The timeline goes to standard output, with a tab-separated line for each time that a word is lit:
 
     on_ms  off_ms  on_frame  off_frame  page  sentence  word  language  text
     559    809     4472      6472       1     1         1     English   This
 
-A word or a language's name that has a straight double quote is printed between double quotes, with its own doubled, as a spreadsheet expects. So `"I` becomes `"""I"`. No other field is quoted, and nothing is in a book or a script.
+A word or a language's name that has a straight double quote is printed between double quotes, with its own doubled, as a spreadsheet expects. So `"I` becomes `"""I"`. No other field is quoted. Books and scripts are written with no quoting.
 
 The frames are exact positions in the sound, and `off_frame` is the first dark one. Standard error says how much memory the book needs: the demo's cues take 256 bytes. Between calls, the firmware keeps 128 bytes for any book, in a 64-bit build. An hour of a 300-page book takes under half a second, from reading its samples to saving the sound.
 
@@ -83,7 +83,7 @@ These hold for every book, script and pair of waits, however large the book or l
 ## What's only tested
 - That the book, the script and the samples are read as they were meant: which page, time, word and sound each line gives, and which mistakes are refused. Whole runs on small generated books are compared with a plain model, from the text to the output's bytes. Large books and scripts have tests of their own, and an hour's sound is rebuilt from its timeline alone.
 - That an ordinary reader of tab-separated files gets back each row, with its word and language as the book spells them.
-- The WAV header and padding, and that a word that's lit without a break gets one row and not several.
+- The WAV header and padding, the wording of the timeline's heading, and that a word that's lit without a break gets one row and not several.
 - Two lines that hand the sound on: `put` in src/output.stet, whose bytes are only counted, and the call of `io.save_with` in src/main.stet. No proof would see the first change a byte, or the second add one. A test would, unless it only happened for a rare input.
 - That the bytes reach the disk and standard output, that a link to an input is recognized, that the timeline isn't sent into an input or the sound's file, and that a crash or a failing disk leaves the old sound file or the new one.
 - The options, their defaults, the messages and the exit codes.
