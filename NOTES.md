@@ -1,18 +1,20 @@
 # Notes
 
 ## Open questions
-There are none.
+- Should an ignored touch on a script's last line make the sound longer? It "changes nothing", but a run lasts until its script is over. For now the sound runs on to it in silence, as it does to a `language` line that changes nothing.
 
 ## Rules that must always hold
 1. A word is lit only while its own sound is playing, and for all of that time.
-2. Switching languages resumes at the start of the matching sentence.
+2. Switching languages resumes at the start of the matching sentence. That's at once, unless a touch counts in the same millisecond. Only a touched word is ever heard in the language that the switch isn't set to.
 3. A page that's merely flipped past is never read aloud.
 4. A flicker never stops or restarts the story, but a page that has been left goes quiet.
-5. A page that's left open is read once, in order, just as it was recorded.
+5. A page that's left open is read once, in order, just as it was recorded, unless a touch counts on it.
 6. The book plays in a small, fixed amount of working memory, however long the story is.
 7. A run never damages the files that it reads, changes no file but the `--sound` file, and never leaves half of that.
 8. A reader that follows the usual quoting rule gets one row of nine fields for each time that a word is lit, with the word and its language exactly as the book spells them.
 9. With any waits that are accepted, the swings of a single flicker never get a page read, and never stop one.
+10. Touches never cost the child any of the story. While the page and the switch stay as they are, she hears all of it in order, and it repeats nothing but a word that a touch cut.
+11. A touched word is heard only while its page is open, and is lit only while its own sound plays.
 
 ## Other rules
 - A page is "merely flipped past" until it has lain open for the settling time, which is 400 ms unless `--settle` changes it. A sensor that never stays steady for that long never gets its page read.
@@ -25,9 +27,15 @@ There are none.
 - Each sentence has just one match in the other language. Where a translation takes two sentences, the editor puts both in one sample.
 - The language switch doesn't flicker, and choosing the language that's already set does nothing.
 - A language's name has to match in case and accents, but not in how its accents were typed. The timeline spells it as the book's first line does.
-- A `turn`, `close` or `sensor` line ends any flicker that's still going on.
+- A `turn`, `close` or `sensor` line ends any flicker that's still going on. A `language` or `touch` line doesn't.
 - A flicker's swings count like any other reading. So one that's cut short by a turn back to the old page can give that page a start of up to 3 ms.
 - `--settle` and `--release` are from 4 to 65,535 ms, as each has to outlast a flicker's 3 ms swing, and the firmware counts them in 16 bits.
+- A touch acts after its millisecond's poll, wherever its line is among that millisecond's. So it counts in the millisecond in which its page settles, and not in the one in which it's dropped.
+- Of several touches in one millisecond, the earlier ones are neither played nor reported, even if the last is ignored.
+- A touch only sends the story back if some of a word has been heard and some hasn't. In a gap, or just as a word starts or ends, the story keeps its exact frame.
+- A page has ended once its last sample has, and not its last word. So a touch in that sample's tail is followed by the pause and the rest of the tail.
+- Touched words never change which sentence a switch goes to, even where the story has gone back to a sentence's very first frame.
+- Ignored touches are only reported by a run that succeeds, in order of time.
 - A word's times are rounded up to a frame, and the timeline's milliseconds are rounded down.
 - A sample has to be inside the book's folder. It may have no words, as a sound effect doesn't, and one that's named twice is stored once, even by another path or a symbolic link. A copy or a hard link is another sample.
 - No book is refused for its size in memory. Each run reports the memory that the book needs.
