@@ -1,6 +1,7 @@
-// The simulated hardware: a sensor for each page, and a slide switch for the language.
-import ./book { Language }
-import ./inputs { language_after, reading_after, steady_from, steady_reading }
+// The simulated hardware: a sensor for each page, a slide switch for the language, and words that
+// feel a touch.
+import ./book { Language, Spot }
+import ./inputs { language_after, reading_after, steady_from, steady_reading, touch_after }
 import ./script { Event, is_inside }
 import ./sensors { Reading }
 
@@ -9,11 +10,14 @@ const swing_ms = 3
 // Until `end_ms`, the sensors swing back and forth to what they showed before a turn.
 data Flicker { previous: Reading, start_ms: Size, end_ms: Int }
 
+pub data Touch { at_ms: Size, spot: Spot }
+
 pub type Board {
   pub readonly levels: List<Bool>,
   pub readonly language: Language = :first,
   shown: Reading = none,  // What the levels show. They're only scanned when they change.
   flicker: Flicker = Flicker { previous: none, start_ms: 0, end_ms: 0 },
+  last_touch: Touch? = none,
   pub readonly events: ProofOnly<List<Event>> = proof_only([]),  // Every event so far.
 }
   // Each sensor, and the switch, is as the script left it.
@@ -28,6 +32,9 @@ pub type Board {
       reading_after(@events, @levels.size, ms)
         == if @flicker.swings_back(ms) { @flicker.previous } else { @shown }
     }
+  }
+  claim every ms: Size {
+    touch_after(@events, ms) == if @last_touch?.at_ms == ms { @last_touch?.spot } else { none }
   }
 
 pub fn Board.new(page_count: Size) -> Board {
@@ -53,6 +60,10 @@ pub fn Board.apply(edit self, event: Event) {
       @language = language
       return
     }
+    :touch(spot) => {
+      @last_touch = Touch { at_ms: event.at_ms, spot }
+      return
+    }
   }
 
   @flicker = Flicker { previous: @shown, start_ms: event.at_ms, end_ms: event.at_ms + flicker_ms }
@@ -69,6 +80,13 @@ pub fn Board.reading(self, now_ms: Size) -> Reading {
   if @flicker.swings_back(now_ms) { @flicker.previous } else { @shown }
 }
 
+// A touch lasts for just its own millisecond.
+pub fn Board.touched(self, now_ms: Size) -> Spot? {
+  claim result == touch_after(@events, now_ms)
+
+  if @last_touch is some(touch) and touch.at_ms == now_ms { touch.spot } else { none }
+}
+
 // The first swing is to the new page, or the old one would seem to lie open for longer than it did.
 fn Flicker.swings_back(self, now_ms: Size) -> Bool {
   now_ms < @end_ms and (now_ms - @start_ms) / swing_ms % 2 != 0
@@ -78,6 +96,20 @@ test "a flicker swings between the two pages, and ends on time" {
   var board = Board(3)
   board.apply(Event { at_ms: 0, action: :turn(1, 0) })
   board.apply(Event { at_ms: 10, action: :turn(2, 11) })
+  expect List.filled_by(15, ms => "{board.reading(10 + ms) else 9}").join("") == "222111222112222"
+}
+
+test "a millisecond's last touch is felt, and it moves nothing and doesn't end a flicker" {
+  place = book.Place { page: 0, sentence: 0, language: :second }
+  var board = Board(3)
+  board.apply(Event { at_ms: 0, action: :turn(1, 0) })
+  board.apply(Event { at_ms: 10, action: :turn(2, 11) })
+  for word in 0..3 {
+    board.apply(Event { at_ms: 10, action: :touch(Spot { place, word }) })
+  }
+
+  expect board.touched(10) == Spot { place, word: 2 }
+  expect board.touched(11) is none and board.language == :first
   expect List.filled_by(15, ms => "{board.reading(10 + ms) else 9}").join("") == "222111222112222"
 }
 

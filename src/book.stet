@@ -32,6 +32,9 @@ pub data Book { languages: Languages, pages: List<Page>, format: wav.Format, sou
 // Names one recording.
 pub data Place { page: Size, sentence: Size, language: Language }
 
+// Names one word, in one language.
+pub data Spot { place: Place, word: Size }
+
 pub type Misplaced = overlaps | past_the_end
 
 pub fn Recording.new(address: Size, frames: Size) -> Recording {
@@ -61,6 +64,10 @@ pub spec fn recording_at(pages: [Page], place: Place) -> Recording {
   require has_place(pages, place)
 
   pages[place.page].sentences[place.sentence].recording(place.language)
+}
+
+pub spec fn has_spot(pages: [Page], spot: Spot) -> Bool {
+  has_place(pages, spot.place) and spot.word < recording_at(pages, spot.place).words.size
 }
 
 pub fn Languages.name(self, language: Language) -> Str {

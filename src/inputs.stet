@@ -1,6 +1,6 @@
-// What a script does to the sensors and the switch, as README.md tells it. This is only for claims,
-// and shares no code with the Board that it checks.
-import ./book { Language }
+// What a script does to the sensors, the switch and the words, as README.md tells it. This is only
+// for claims, and shares no code with the Board that it checks.
+import ./book { Language, Spot }
 import ./script { Event }
 import ./sensors { Reading }
 
@@ -37,7 +37,7 @@ pub spec fn steady_reading(events: [Event], page_count: Size) -> Reading {
 pub spec fn reading_after(events: [Event], page_count: Size, ms: Int) -> Reading {
   last = events.last() else return none
   match last.action {
-    :choose(_) => reading_after(all_but_last(events), page_count, ms)
+    :choose(_) | :touch(_) => reading_after(all_but_last(events), page_count, ms)
     :turn(_, flicker_ms) if ms - last.at_ms < flicker_ms and (ms - last.at_ms) % 6 >= 3 =>
       steady_reading(all_but_last(events), page_count)
     else => steady_reading(events, page_count)
@@ -50,11 +50,22 @@ pub spec fn steady_from(events: [Event]) -> Int {
   match last.action {
     :turn(_, flicker_ms) => last.at_ms + flicker_ms
     :set_sensor(_, _) => last.at_ms
-    :choose(_) => steady_from(all_but_last(events))
+    :choose(_) | :touch(_) => steady_from(all_but_last(events))
   }
 }
 
 pub spec fn language_after(events: [Event]) -> Language {
   last = events.last() else return :first
   if last.action is :choose(language) { language } else { language_after(all_but_last(events)) }
+}
+
+// The last word to be touched in a millisecond, if these are the events so far.
+pub spec fn touch_after(events: [Event], ms: Int) -> Spot? {
+  claim if result is some(spot) {
+    any event in events { event.at_ms == ms and event.action == :touch(spot) }
+  }
+
+  last = events.last() else return none
+  :touch(spot) = last.action else return touch_after(all_but_last(events), ms)
+  if last.at_ms == ms { spot } else { none }
 }

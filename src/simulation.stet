@@ -78,7 +78,7 @@ spec fn bookmark_of(narrator: Narrator) -> Bookmark {
 // Runs until the script is over, the sensors have settled and the book has fallen silent.
 pub fn run(tables: Tables, format: wav.Format, timing: Timing, events: [Event]) -> Performance
     fails TooLong {
-  proved require is_playable(events, tables.pages.size)
+  proved require is_playable(events, tables.pages)
   claim terminates
   claim never panics
 
