@@ -70,6 +70,12 @@ pub spec fn has_spot(pages: [Page], spot: Spot) -> Bool {
   has_place(pages, spot.place) and spot.word < recording_at(pages, spot.place).words.size
 }
 
+pub spec fn word_at(pages: [Page], spot: Spot) -> Word {
+  require has_spot(pages, spot)
+
+  recording_at(pages, spot.place).words[spot.word]
+}
+
 pub fn Languages.name(self, language: Language) -> Str {
   match language {
     :first => @first
