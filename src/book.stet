@@ -49,6 +49,21 @@ pub fn Recording.add(edit self, take word: Word) fails Misplaced {
   @words.push(word)
 }
 
+// Where a recording carries on if it's cut just before a frame. A word that's cut is said again.
+pub spec fn Recording.resume_frame(self, cut: Int) -> Int {
+  claim every word in @words {
+    if word.start < cut < word.end { result == word.start }
+  }
+
+  claim result == cut or any word in @words { result == word.start and word.start < cut < word.end }
+
+  if @words.first_where(word => word.start < cut < word.end) is some(word) {
+    word.start
+  } else {
+    cut
+  }
+}
+
 pub fn Sentence.recording(self, language: Language) -> read Recording {
   match language {
     :first => @first

@@ -87,6 +87,29 @@ pub fn Narrator.follow(edit self, page: Size?, language: Language) {
   self = Narrator { page, language, sentence, pages: @pages }
 }
 
+// If the story is partway through a word, goes back to that word's start.
+pub fn Narrator.back_up(edit self, tables: Tables) {
+  proved require tables.pages == @pages
+  claim identical(self, Narrator { ..old self, frames_played: @frames_played })
+  claim if @page is some(page) and has_place(@pages, @place(page)) {
+    @frames_played == recording_at(@pages, @place(page)).resume_frame(old @frames_played)
+  }
+
+  page = @page else return
+  if tables.sentence_count(page) == 0 { return }
+  cue = tables.cue(@place(page), @words_ended) else return
+  if cue.start < @frames_played { @frames_played = cue.start }
+}
+
+pub fn Narrator.has_more(self, tables: Tables) -> Bool {
+  proved require tables.pages == @pages
+  claim result == not @is_finished()
+
+  page = @page else return false
+  count = tables.sentence_count(page)
+  count > 0 and (@sentence + 1 < count or @frames_played < tables.clip(@place(page)).frames)
+}
+
 // Returns the next burst, of up to `max_frames`, or none if there's nothing left to read.
 pub fn Narrator.play(edit self, tables: Tables, max_frames: Size) -> Burst? {
   require max_frames > 0

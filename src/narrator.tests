@@ -56,3 +56,19 @@ test "another page starts at its top" {
   rig.narrator.follow(1, :second)
   expect rig.listen(100) == "MNO/.00"
 }
+
+test "backing up at any frame repeats only a word that's partly heard, however often it's done" {
+  var rig = rig_on(0)
+  heard = each(0..=10)
+  _ = rig.listen(heard)
+  for _ in 0..each(1, 2) { rig.narrator.back_up(rig.tables) }
+  from = [0, 1, 1, 3, 3, 5, 6, 6, 6, 6, 10][heard]
+  expect rig.narrator.has_more(rig.tables) == (heard < 10)
+  expect rig.listen(100) == "{"abcdefghij"[from..]}/{".0011.0000"[from..]}"
+}
+
+test "a shut book and a picture have nothing to back up over" {
+  var rig = rig_on(each(none, some(2)))
+  rig.narrator.back_up(rig.tables)
+  expect not rig.narrator.has_more(rig.tables)
+}
