@@ -1,17 +1,29 @@
 // The book's firmware. A Device is all of its working memory, and the cue tables are its ROM.
-import ./book { Language }
+import ./aside { Aside, Output }
+import ./book { Language, Spot, has_spot }
 import ./cues { Tables }
-import ./narrator { Burst, Narrator, is_in_step }
+import ./narrator { Narrator, is_in_step }
 import ./sensors { Debouncer, Reading, Timing, has_settled, is_gone, is_stopped_on }
 
-pub type Device { pub readonly debouncer: Debouncer, pub readonly narrator: Narrator }
-  claim @narrator.page == @debouncer.page
+pub type Device {
+  pub readonly debouncer: Debouncer,
+  pub readonly narrator: Narrator,
+  pub readonly aside: Aside,
+  pub readonly pause_frames: Size,  // The silence between a touched word and the story.
+}
+  claim @narrator.page == @debouncer.page and @aside.pages == @narrator.pages
+  claim if @aside.spot is some(spot) { @debouncer.page == spot.place.page }
 
-pub fn Device.new(tables: Tables, timing: Timing) -> Device {
+pub fn Device.new(tables: Tables, timing: Timing, pause_frames: Size) -> Device {
   claim result.narrator.pages == tables.pages and result.debouncer.timing == timing
-  claim result.debouncer.readings.is_empty()
+  claim result.debouncer.readings.is_empty() and result.pause_frames == pause_frames
 
-  Device { debouncer: Debouncer(timing), narrator: Narrator(tables) }
+  Device {
+    debouncer: Debouncer(timing),
+    narrator: Narrator(tables),
+    aside: Aside(tables),
+    pause_frames,
+  }
 }
 
 // Runs once a millisecond, with what the page sensors and the language switch show.
@@ -20,37 +32,51 @@ pub fn Device.poll(edit self, reading: Reading, language: Language) {
   claim never allocates
   claim @debouncer.readings == old @debouncer.readings + [reading]
   claim @debouncer.timing == old @debouncer.timing and @narrator.pages == old @narrator.pages
-  claim @narrator.language == language
+  claim @narrator.language == language and @pause_frames == old @pause_frames
 
   // The story keeps its sentence for as long as its page stays open, and its place in that sentence
-  // for as long as the language stays the same too.
+  // for as long as the language stays the same too. So does a touched word, or its pause.
   claim @narrator.sentence
     == if @narrator.page == old @narrator.page { old @narrator.sentence } else { 0 }
   claim if @narrator.page == old @narrator.page and language == old @narrator.language {
-    @narrator.frames_played == old @narrator.frames_played
+    @narrator.frames_played == old @narrator.frames_played and identical(@aside, old @aside)
   } else {
-    @narrator.frames_played == 0
+    @narrator.frames_played == 0 and @aside.spot is none
   }
 
   @debouncer.poll(reading)
+  if @debouncer.page != @narrator.page or language != @narrator.language { @aside.stop() }
   @narrator.follow(@debouncer.page, language)
 }
 
-// Runs when the speaker has room for more sound. Returns none if there's nothing to read.
-pub fn Device.play(edit self, tables: Tables, max_frames: Size) -> Burst? {
+// Runs after the poll, in a millisecond in which a word is touched. Returns whether it counts.
+pub fn Device.touch(edit self, tables: Tables, spot: Spot) -> Bool {
+  proved require tables.pages == @narrator.pages and has_spot(tables.pages, spot)
+  claim never allocates
+  claim result == (@debouncer.page == spot.place.page)
+  claim if not result { identical(self, old self) }
+
+  if @debouncer.page != spot.place.page { return false }
+  @narrator.back_up(tables)
+  @aside.start(tables, spot, if @narrator.has_more(tables) { @pause_frames } else { 0 })
+  true
+}
+
+// Runs when the speaker has room for more sound. Returns none if there's nothing left to play.
+pub fn Device.play(edit self, tables: Tables, max_frames: Size) -> Output? {
   require max_frames > 0
   proved require tables.pages == @narrator.pages
   claim never allocates
   claim @narrator.pages == old @narrator.pages and identical(@debouncer, old @debouncer)
 
   // A word is lit only while its own sound is playing.
-  claim if result is some(burst) {
+  claim if result is some(:sound(burst)) {
     is_in_step(tables.pages, burst) and burst.frames <= max_frames
   }
 
   // A page is only heard if it has lain open for the whole settling time, and hasn't been left
   // since.
-  claim if result is some(burst) {
+  claim if result is some(:sound(burst)) {
     readings = @debouncer.readings
     is_stopped_on(readings, @debouncer.timing, burst.place.page, readings.size)
   }
@@ -61,13 +87,14 @@ pub fn Device.play(edit self, tables: Tables, max_frames: Size) -> Burst? {
     )
   }
 
-  @narrator.play(tables, max_frames)
+  if @aside.play(tables, max_frames) is some(output) { return output }
+  :sound(try @narrator.play(tables, max_frames))
 }
 
 // States a rule about two calls, and is only here for its claim. If the language is switched while
 // a page is being read, the next sound is the very start of the matching sentence. The sensors may
-// show anything in that poll, as they do in a flicker or the release time. Only if the page is left
-// in that same poll is it not heard again.
+// show anything in that poll, as they do in a flicker or the release time. A touched word or its
+// pause may be under way. Only if the page is left in that same poll is it not heard again.
 pub fn switch_resumes_at_match(
   edit device: Device,
   tables: Tables,
@@ -91,9 +118,9 @@ pub fn switch_resumes_at_match(
   spec is_released = is_gone(readings, place.page, timing.release_ms, readings.size)
   proof_only(
     if is_replaced or is_released {
-      next?.place.page != place.page
+      if next is some(:sound(burst)) { burst.place.page != place.page }
     } else {
-      next is some(burst)
+      next is some(:sound(burst))
         and burst.place == place
         and burst.address == book.recording_at(tables.pages, place).address
     }

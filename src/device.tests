@@ -3,21 +3,35 @@ import ./helpers { small_book }
 
 const timing = Timing { settle_ms: 5, release_ms: 4 }
 
-// Takes a page's number for each millisecond, or a dot for none, and returns the sound of each.
-fn heard(readings: Str, switch_at: Int = 99) -> Text {
+// These are "Good", whose sound is bc, and "Ìjàpá", whose sound is HIJK. Both are on page 1.
+const good = Spot { place: book.Place { page: 0, sentence: 0, language: :first }, word: 0 }
+const tortoise = Spot { place: book.Place { page: 0, sentence: 1, language: :second }, word: 0 }
+
+// Takes a page's number for each millisecond, or a dot for none, and returns the sound of each,
+// with a dash for a pause.
+fn heard(readings: Str, switch_at: Int = 99, touches: [(Int, Spot)] = []) -> Text {
   source = small_book()
   tables = Tables(source.pages)
-  var device = Device(tables, timing), sound = List<u8>()
+  var device = Device(tables, timing, 2), sound = List<u8>()
   for ms, digit in readings.bytes {
     reading: Reading = if digit == '.' { none } else { Int(digit - '1') }
     device.poll(reading, if ms < switch_at { :first } else { :second })
-    sound.push(
-      if device.play(tables, 1) is some(burst) { source.sound[burst.address] } else { '.' }
-    )
+    for (at, spot) in touches {
+      if at == ms { _ = device.touch(tables, spot) }
+    }
+
+    sound.push(match device.play(tables, 1) {
+      some(:sound(burst)) => source.sound[burst.address]
+      some(:pause(_)) => '-'
+      none => '.'
+    })
   }
 
   sound.utf8_lossy()
 }
+
+// The sensors show page 1 throughout.
+const still = "1".repeat(28)
 
 test "only the page that the child stops on is read" {
   expect heard("11112222.44444444") == ".............xyz."
@@ -50,6 +64,47 @@ test "a switch in the release time is heard until the page is dropped" {
   expect heard("1111111111122222", switch_at: 14) == "....abcdefghij.M"
 }
 
+test "after a touched word and a pause, the story carries on from the word that was cut" {
+  expect heard(still, touches: [(4, tortoise)]) == "....HIJK--abcdefghij........"
+  expect heard(still, touches: [(7, tortoise)]) == "....abcHIJK--defghij........"
+  expect heard(still, touches: [(8, tortoise)]) == "....abcdHIJK--defghij......."
+  expect heard(still, touches: [(13, tortoise)]) == "....abcdefghiHIJK--ghij....."
+}
+
+test "once the page has ended, a touched word has no pause" {
+  expect heard(still, touches: [(14, good)]) == "....abcdefghijbc............"
+}
+
+test "another touch starts its word at once, and the story keeps its place" {
+  expect heard(still, touches: [(8, tortoise), (10, tortoise), (15, good)])
+    == "....abcdHIHIJK-bc--defghij.."
+}
+
+test "a touch on a page that isn't open changes nothing" {
+  expect heard(still, touches: [(3, good)]) == heard(still)
+  expect heard("2222222", touches: [(5, good)]) == "....mno"
+  expect heard("11111....11111", touches: [(8, good)]) == "....abcd.....a"
+}
+
+test "a switch ends a word or its pause, and goes to the story's own sentence" {
+  expect heard(still, 7, [(6, tortoise)]) == "....abHABCDGHIJKL..........."
+  expect heard(still, 15, [(12, good)]) == "....abcdefghbc-GHIJKL......."
+
+  // The story is exactly between its sentences, and then it's sent back to the second's start.
+  expect heard(still, 11, [(10, tortoise)]) == "....abcdefHABCDGHIJKL......."
+  expect heard(still, 12, [(11, good)]) == "....abcdefgbGHIJKL.........."
+}
+
+test "a switch acts before a touch in the same millisecond" {
+  expect heard(still, 16, [(16, good)]) == "....abcdefghij..bc--GHIJKL.."
+}
+
+test "a touched word lasts through a flicker, and is forgotten with its page" {
+  expect heard("1111111..2111111", touches: [(8, tortoise)]) == "....abcdHIJK--de"
+  expect heard("1111111....111111", touches: [(8, tortoise)]) == "....abcdHI.....ab"
+  expect heard("111111111222222222", touches: [(11, tortoise)]) == "....abcdefgH.mno.."
+}
+
 test "the working memory is tiny" {
-  expect (try bytes.memory_size(Device(Tables(small_book().pages), timing))) <= 128
+  expect (try bytes.memory_size(Device(Tables(small_book().pages), timing, 2))) <= 192
 }

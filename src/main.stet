@@ -114,7 +114,7 @@ fn write_outputs(sound: Path, source: Book, performance: Performance) {
 }
 
 fn report_memory(source: Book, tables: Tables, timing: sensors.Timing) {
-  working = bytes.memory_size(Device(tables, timing)) else panic("a Device is plain data")
+  working = bytes.memory_size(Device(tables, timing, 0)) else panic("a Device is plain data")
   rom = "{source.sound.size.with_commas()} bytes of sound and {tables.byte_size().with_commas()} of cues"
   io.print_error("The book needs {rom}, and {working} bytes of working memory.")
 }

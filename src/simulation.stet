@@ -92,7 +92,7 @@ pub fn run(tables: Tables, format: wav.Format, timing: Timing, events: [Event]) 
     goes_on_until(session, format.max_frames() - format.rate / 1000)
   }
 
-  var board = Board(tables.page_count()), device = Device(tables, timing)
+  var board = Board(tables.page_count()), device = Device(tables, timing, 0)
   var passages = List<Passage>(), applied: Size = 0
   var now_ms: Size = 0, frame: Size = 0
   loop {
@@ -177,9 +177,16 @@ fn play_until(
     invariant are_in_step(tables.pages, passages) and is_heard_in(session, passages, end)
 
     proof finishes_with_its_bookmark(device.narrator)  // This only makes the proof quicker.
-    burst = device.play(tables, next_poll - end) else {
-      proof stays_silent(session, end, next_poll)
-      break
+    burst = match device.play(tables, next_poll - end) {
+      some(:sound(burst)) => burst
+      some(:pause(frames)) => {
+        end += frames
+        continue
+      }
+      none => {
+        proof stays_silent(session, end, next_poll)
+        break
+      }
     }
 
     spec offset = burst.address - recording_at(tables.pages, burst.place).address
