@@ -3,6 +3,9 @@ import ./book { Page, Spot, has_spot, recording_at, word_at }
 import ./cues { Tables }
 import ./narrator { Burst, is_in_step }
 
+// The silence between a touched word and the story, in milliseconds.
+pub type Pause = Int where 0 <= it <= 65_535
+
 // What the speaker is given next.
 pub type Output = sound(Burst) | pause(frames: Size)
 

@@ -156,7 +156,7 @@ fn run(options: Options) fails Failure {
   events = read_script(options, source)
   tables = Tables(source.pages)
   timing = sensors.Timing { settle_ms: u16(options.settle), release_ms: u16(options.release) }
-  performance = simulation.run(tables, source.format, timing, events) catch _ {
+  performance = simulation.run(tables, source.format, timing, 500, events) catch _ {
     fail :mistake("the narration lasts longer than a WAV file can")
   }
 

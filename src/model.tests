@@ -245,7 +245,7 @@ test "the sound and the timeline match the model" (
   source = book_of(story)
   events = script.parse(script_of(moves), source)
   timing = Timing { settle_ms: u16(settle), release_ms: u16(release) }
-  performance = simulation.run(Tables(source.pages), source.format, timing, events)
+  performance = simulation.run(Tables(source.pages), source.format, timing, 0, events)
 
   var sound = List<u8>(), timeline = List<u8>()
   _ = output.write_sound(source, performance, piece => sound.extend(piece))

@@ -84,7 +84,7 @@ test "an ordinary reader gets a row for each lit word, spelled as it is in the b
   source = parse_book("{text}sample Igbo a", _ => copy sample)
   timing = Timing { settle_ms: 400, release_ms: 50 }
   events = script.parse("0 turn 1", source)
-  performance = simulation.run(Tables(source.pages), source.format, timing, events)
+  performance = simulation.run(Tables(source.pages), source.format, timing, 0, events)
 
   var file = List<u8>()
   write_timeline(source, performance, piece => file.extend(piece))

@@ -1,7 +1,8 @@
 // Runs the firmware against a script, a millisecond at a time, and logs what it plays.
 part proofs/simulation
 
-import ./board { Board }
+import ./aside { Pause }
+import ./board { Board, Touch }
 import ./book { Page, Place, has_place, recording_at }
 import ./cues { Tables }
 import ./device { Device }
@@ -15,7 +16,11 @@ import ./wav
 pub data Passage { at: Size, burst: Burst }
 
 // The sound and the timeline are both written from this. Between passages there's silence.
-pub data Performance { passages: List<Passage>, frames: Size }
+pub data Performance {
+  passages: List<Passage>,
+  frames: Size,
+  ignored: List<Touch> = [],  // The touches whose pages weren't open.
+}
 
 pub data TooLong {}
 
@@ -75,9 +80,14 @@ spec fn bookmark_of(narrator: Narrator) -> Bookmark {
   }
 }
 
-// Runs until the script is over, the sensors have settled and the book has fallen silent.
-pub fn run(tables: Tables, format: wav.Format, timing: Timing, events: [Event]) -> Performance
-    fails TooLong {
+// Runs until the script is over, the sensors have settled and the book has nothing left to play.
+pub fn run(
+  tables: Tables,
+  format: wav.Format,
+  timing: Timing,
+  pause_ms: Pause,
+  events: [Event],
+) -> Performance fails TooLong {
   proved require is_playable(events, tables.pages)
   claim terminates
   claim never panics
@@ -92,8 +102,10 @@ pub fn run(tables: Tables, format: wav.Format, timing: Timing, events: [Event]) 
     goes_on_until(session, format.max_frames() - format.rate / 1000)
   }
 
-  var board = Board(tables.page_count()), device = Device(tables, timing, 0)
-  var passages = List<Passage>(), applied: Size = 0
+  // A pause may be longer than a WAV file, if it's never reached or is cut short.
+  pause_frames = (pause_ms * format.rate).ceil_div(1000)
+  var board = Board(tables.page_count()), device = Device(tables, timing, pause_frames)
+  var passages = List<Passage>(), ignored = List<Touch>(), applied: Size = 0
   var now_ms: Size = 0, frame: Size = 0
   loop {
     invariant board.levels.size == tables.pages.size and device.narrator.pages == tables.pages
@@ -122,23 +134,27 @@ pub fn run(tables: Tables, format: wav.Format, timing: Timing, events: [Event]) 
     prove device.debouncer.readings == session.readings(now_ms + 1)
     prove bookmark_of(device.narrator) == session.steer(session.bookmark(frame), now_ms)
 
+    if board.touched(now_ms) is some(spot) and not device.touch(tables, spot) {
+      ignored.push(Touch { at_ms: now_ms, spot })
+    }
+
     next_poll = format.frame_at(now_ms + 1) else fail TooLong {}
     proof in_millisecond(session, now_ms, frame, next_poll)
     frame = play_until(edit device, tables, edit passages, frame, next_poll, proof_only(session))
 
-    is_silent = frame < next_poll
+    is_idle = frame < next_poll
     has_settled = board.is_steady(now_ms) and device.debouncer.page == reading
 
     // These steps only make the proof quicker.
     prove (applied == events.size) == every event in events { event.at_ms <= now_ms }
     prove session.page_at(now_ms) == device.debouncer.page and session.reading_at(now_ms) == reading
     prove goes_on_until(session, frame)
-    prove if is_silent {
+    prove if is_idle {
       session.is_over(frame) == (applied == events.size and has_settled)
     }
 
-    if applied == events.size and has_settled and is_silent {
-      return Performance { passages, frames: frame }
+    if applied == events.size and has_settled and is_idle {
+      return Performance { passages, frames: frame, ignored }
     }
 
     now_ms += 1
@@ -146,7 +162,7 @@ pub fn run(tables: Tables, format: wav.Format, timing: Timing, events: [Event]) 
   }
 }
 
-// Logs what the device plays from frame `start` to the next poll, and returns where its sound ends.
+// Logs what the device plays from frame `start` to the next poll, and returns where it runs out.
 fn play_until(
   edit device: Device,
   tables: Tables,
