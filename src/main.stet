@@ -5,6 +5,7 @@ import bytes
 import cli
 import io
 import system
+import ./aside
 import ./book { Book }
 import ./cues { Tables }
 import ./device { Device }
@@ -22,10 +23,11 @@ type Milliseconds = Int where 4 <= it <= 65_535
 // Plays a bilingual sound book as a child turns its pages, and prints a timeline of lit words.
 data Options {
   folder: cli.File,            // a folder with book.txt and its samples
-  script_file: cli.File,       // the page turns and language switches
+  script_file: cli.File,       // the page turns, language switches and touches
   sound: cli.File,             // the WAV file to write
   settle: Milliseconds = 400,  // how long a page has to lie still before it's read
   release: Milliseconds = 50,  // how long a page has to be gone before it goes quiet
+  pause: aside.Pause = 500,    // how long the story waits after a touched word
 }
 
 Options is cli.Cli {
@@ -33,7 +35,8 @@ Options is cli.Cli {
   script_file as "SCRIPT",
   sound as "--sound FILE",
   settle as "--settle MS",
-  release as "--release MS"
+  release as "--release MS",
+  pause as "--pause MS"
 }
 
 // Each case holds the message for the user.
@@ -113,6 +116,13 @@ fn write_outputs(sound: Path, source: Book, performance: Performance) {
   io.with_stdout(add => output.write_timeline(source, performance, add))
 }
 
+fn report_ignored(performance: Performance) {
+  for touch in performance.ignored {
+    page = touch.spot.place.page + 1
+    io.print_error("Ignored the touch at {touch.at_ms} ms, as page {page} wasn't open.")
+  }
+}
+
 fn report_memory(source: Book, tables: Tables, timing: sensors.Timing) {
   working = bytes.memory_size(Device(tables, timing, 0)) else panic("a Device is plain data")
   rom = "{source.sound.size.with_commas()} bytes of sound and {tables.byte_size().with_commas()} of cues"
@@ -156,7 +166,7 @@ fn run(options: Options) fails Failure {
   events = read_script(options, source)
   tables = Tables(source.pages)
   timing = sensors.Timing { settle_ms: u16(options.settle), release_ms: u16(options.release) }
-  performance = simulation.run(tables, source.format, timing, 500, events) catch _ {
+  performance = simulation.run(tables, source.format, timing, options.pause, events) catch _ {
     fail :mistake("the narration lasts longer than a WAV file can")
   }
 
@@ -164,6 +174,7 @@ fn run(options: Options) fails Failure {
     fail :write_failed("{e.unquoted()}")
   }
 
+  report_ignored(performance)
   report_memory(source, tables, timing)
 }
 
@@ -174,12 +185,14 @@ fn report_error(exit_code: u8, message: Str) -> u8 {
 
 // By itself, cli leaves out a wait's range if the value is huge or isn't a whole number.
 fn with_wait_range(problem: cli.Error) -> cli.Error {
-  if problem.reason is :invalid | :bad_number
-      and problem.name.unquoted() is "--settle" | "--release" {
-    return cli.invalid("talking-book", "{problem.name} must be 4 to 65535")
+  if problem.reason is not :invalid | :bad_number { return problem }
+  shortest = match problem.name.unquoted() {
+    "--settle" | "--release" => 4
+    "--pause" => 0
+    else => return problem
   }
 
-  problem
+  cli.invalid("talking-book", "{problem.name} must be {shortest} to 65535")
 }
 
 fn main() -> u8 {

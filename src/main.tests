@@ -105,6 +105,45 @@ test "a wait that's huge or isn't a whole number is told the range too" with sce
   })
 }
 
+test "a bad pause is refused with its own range" with scenarios {
+  with_book(() => {
+    for pause in ["-1", "65536", "99999999999999999999", "0.5", "500ms", ""] {
+      expect run_command("{play} --pause={pause}")
+        == refusal(2, "--pause must be 0 to 65535 (see --help)")
+    }
+
+    expect read_file_bytes("out.wav") is none
+    help = run_command("--help").stdout.lines()
+    expect help.any(line => line.contains("--pause") and line.contains("(0 to 65535)"))
+  })
+}
+
+test "the pause is 500 ms, unless it's set" with scenarios {
+  (option, ms) = each(("", 500), ("--pause 0", 0), ("--pause 65535", 65_535))
+  with_book(() => {
+    write_file("turns", "0 turn 2\n400 touch 2 1 1 Yoruba")
+    expect run_command("{play} {option}").exit_code == 0
+    expect read_file_bytes("out.wav")
+      == after_silence(399, concat(["mNO", List.filled(ms, u8(128)), "mno"]))
+  })
+}
+
+test "ignored touches are reported before the memory, if the run succeeds" with scenarios {
+  with_book(() => {
+    write_file("turns", "0 touch 4 1 1 English\n0 turn 2\n12000 touch 1 2 1 Yoruba")
+    outcome = run_command(play)
+    expect outcome.exit_code == 0
+    expect outcome.stderr == """
+      Ignored the touch at 0 ms, as page 4 wasn't open.
+      Ignored the touch at 12000 ms, as page 1 wasn't open.
+      The book needs 31 bytes of sound and 176 of cues, and 192 bytes of working memory.
+
+      """
+    expect run_command("story turns --sound nowhere/out.wav")
+      == refusal(3, "nowhere/out.wav: no such file or folder")
+  })
+}
+
 test "a page goes quiet once it has been gone for 50 ms, and not before" with scenarios {
   with_book(() => {
     story = List.filled(200, u8('s'))
