@@ -14,6 +14,7 @@ type Gap = Int where 0 <= it <= 2
 type Length = Int where 1 <= it <= 4
 type Wait = Int where 4 <= it <= 7
 type Delay = Int where 0 <= it <= 15
+type Pause = Int where 0 <= it <= 5
 type PageIndex = Int where 0 <= it <= 2
 
 // Each word is the pause before it and its length, in milliseconds.
@@ -28,6 +29,8 @@ type Move =
   | close(Delay)
   | sensor(PageIndex, Bool)
   | switch
+  | touch(PageIndex, u8)
+  | touch_here(u8)  // On the page that was last turned to, so that it usually counts.
 
 type Moves = List<(Delay, Move)> where it.size <= 30
 
@@ -90,9 +93,38 @@ fn Speech.timings(self) -> Text {
   text
 }
 
-fn script_of(moves: Moves) -> Text {
+data Touch { page: Int, sentence: Int, language: Int, word: Int }
+
+// Returns the word that each move touches, if it's a touch and its page has any.
+fn touches_of(story: Story, moves: Moves) -> List<Touch?> {
+  var touches = List<Touch?>(), here = 0
+  for (_, move) in moves {
+    if move is :turn(page) | :fumble(page, _) { here = page }
+    touches.push(match move {
+      :touch(page, pick) => word_on(story, page, pick)
+      :touch_here(pick) => word_on(story, here, pick)
+      else => none
+    })
+  }
+
+  touches
+}
+
+fn word_on(story: Story, page: Int, pick: Int) -> Touch? {
+  var words = List<Touch>()
+  for sentence, both in story[page] {
+    for language, speech in both {
+      for word in 0..speech.words.size { words.push(Touch { page, sentence, language, word }) }
+    }
+  }
+
+  if words.is_empty() { none } else { words[pick % words.size] }
+}
+
+fn script_of(story: Story, moves: Moves) -> Text {
+  touches = touches_of(story, moves)
   var text = "", ms = 0, language = 0
-  for (delay, move) in moves {
+  for index, (delay, move) in moves {
     ms += delay
     if move is :switch { language = 1 - language }
     text.add(match move {
@@ -101,6 +133,12 @@ fn script_of(moves: Moves) -> Text {
       :close(flicker) => "{ms} close flicker {flicker}\n"
       :sensor(page, is_on) => "{ms} sensor {page + 1} {if is_on { "on" } else { "off" }}\n"
       :switch => "{ms} language {names[language]}\n"
+      :touch(_, _) | :touch_here(_) => if touches[index] is some(t) {
+        "{ms} touch {t.page + 1} {t.sentence + 1} {t.word + 1} {names[t.language]}\n"
+      } else {
+        // With nothing to touch, it's a line that does nothing.
+        "{ms} language {names[language]}\n"
+      }
     })
   }
 
@@ -128,9 +166,10 @@ fn inputs_of(moves: Moves) -> List<Input> {
       :sensor(page, true) => _ = on.push_unique(page)
       :sensor(page, false) => on.retain(other => other != page)
       :switch => language = 1 - language
+      :touch(_, _) | :touch_here(_) => {}
     }
 
-    if move is not :switch { swings = [] }
+    if move is not :switch | :touch(_, _) | :touch_here(_) { swings = [] }
     if move is :fumble(_, flicker) | :close(flicker) {
       for i in reverse 0..flicker {
         swings.push(if i % 6 < 3 { only(on) } else { before })
@@ -168,10 +207,39 @@ fn open_page(seen: [Int?], was_open: Int?, settle: Wait, release: Wait) -> Int? 
   if seen.last_items(release).has(was_open) { was_open } else { none }
 }
 
-fn model(story: Story, moves: Moves, settle: Wait, release: Wait) -> List<Frame?> {
+// Returns the last touch of each millisecond that has any.
+fn touches_by_ms(story: Story, moves: Moves) -> Map<Int, Touch> {
+  var by_ms = Map<Int, Touch>(), ms = 0
+  for index, touch in touches_of(story, moves) {
+    ms += moves[index].0
+    if touch is some(seen) { by_ms[ms] = seen }
+  }
+
+  by_ms
+}
+
+fn frames_of(story: Story, touch: Touch) -> List<Frame> {
+  rest_of_page(story, touch.page, touch.sentence, touch.language)
+    .filter(frame => frame.sentence == touch.sentence and frame.word == touch.word)
+}
+
+// If what's next in the queue is the middle of a word, puts the rest of that word back before it.
+fn requeue_cut_word(story: Story, edit queue: List<Frame>) {
+  if queue.is_empty() { return }
+  Frame { page, sentence, language, index, word } = queue[0]
+  cut = Touch { page, sentence, language, word: word else return }
+  queue = frames_of(story, cut).filter(frame => frame.index < index) + queue
+}
+
+// `ignored` has the time and the page of each touch that's ignored.
+data Outcome { played: List<Frame?>, ignored: List<(Size, Size)> }
+
+fn model(story: Story, moves: Moves, settle: Wait, release: Wait, pause: Pause) -> Outcome {
   inputs = inputs_of(moves)
+  touches = touches_by_ms(story, moves)
   var played = List<Frame?>(), queue = List<Frame>(), seen = List<Int?>()
   var current = Input { page: none, language: 0 }, sentence = 0
+  var interruption = List<Frame?>(), ignored = List<(Size, Size)>()
   loop {
     ms = ms_of(played.size)
     input = inputs[min(ms, inputs.size - 1)]
@@ -180,6 +248,7 @@ fn model(story: Story, moves: Moves, settle: Wait, release: Wait) -> List<Frame?
       next = Input { ..input, page: open_page(seen, current.page, settle, release) }
       if next.page != current.page { sentence = 0 }
       if next != current {
+        interruption = []
         queue = if next.page is some(page) {
           rest_of_page(story, page, sentence, next.language)
         } else {
@@ -188,10 +257,21 @@ fn model(story: Story, moves: Moves, settle: Wait, release: Wait) -> List<Frame?
       }
 
       current = next
+      if touches.get(ms) is some(touch) {
+        if current.page == touch.page {
+          requeue_cut_word(story, edit queue)
+          interruption = frames_of(story, touch).map(frame => some(frame))
+          if not queue.is_empty() { interruption.grow_by((pause * rate + 999) / 1000, none) }
+        } else {
+          ignored.push((ms, touch.page))
+        }
+      }
     }
 
-    if queue.is_empty() {
-      if ms >= inputs.size - 1 and current == input { return played }
+    if not interruption.is_empty() {
+      played.push(interruption.remove(0))
+    } else if queue.is_empty() {
+      if ms >= inputs.size - 1 and current == input { return Outcome { played, ignored } }
       played.push(none)
     } else {
       sentence = queue[0].sentence
@@ -231,27 +311,49 @@ fn sound_of(played: [Frame?]) -> List<u8> {
   sound
 }
 
-test "the sound and the timeline match the model" (
-  story: Story,
-  moves: Moves,
-  settle: Wait,
-  release: Wait,
-) {
+fn expect_model(story: Story, moves: Moves, settle: Wait, release: Wait, pause: Pause) {
   if story.all(page => page.is_empty()) {
     expect book_of(story) fails lines.Mistake { message: "the book has no sentences", .. }
     return
   }
 
   source = book_of(story)
-  events = script.parse(script_of(moves), source)
+  events = script.parse(script_of(story, moves), source)
   timing = Timing { settle_ms: u16(settle), release_ms: u16(release) }
-  performance = simulation.run(Tables(source.pages), source.format, timing, 0, events)
+  performance = simulation.run(Tables(source.pages), source.format, timing, pause, events)
 
   var sound = List<u8>(), timeline = List<u8>()
   _ = output.write_sound(source, performance, piece => sound.extend(piece))
   output.write_timeline(source, performance, piece => timeline.extend(piece))
 
-  played = model(story, moves, settle, release)
+  Outcome { played, ignored } = model(story, moves, settle, release, pause)
   expect timeline.utf8_lossy().lines()[1..].join("\n") == timeline_of(played).join("\n")
   expect sound == wav_file(format, sound_of(played))
+  expect performance.ignored.map(touch => (touch.at_ms, touch.spot.place.page)) == ignored
+}
+
+test "the sound and the timeline match the model" (
+  story: Story,
+  moves: Moves,
+  settle: Wait,
+  release: Wait,
+  pause: Pause,
+) {
+  expect_model(story, moves, settle, release, pause)
+}
+
+// Each is a delay and a word to touch, or none for a switch.
+type Fidgets = List<(Delay, u8?)> where it.size <= 29
+
+test "they match it too while a child stays on one page, and touches and switches" (
+  story: Story,
+  fidgets: Fidgets,
+  pause: Pause,
+) {
+  var moves: List<(Delay, Move)> = [(0, :turn(0))]
+  for (delay, pick) in fidgets {
+    moves.push((delay, if pick is some(word) { :touch_here(word) } else { :switch }))
+  }
+
+  expect_model(story, moves, 4, 4, pause)
 }
