@@ -1,8 +1,9 @@
 #!/usr/bin/env python3
 """Plays an hour of a 300-page book, and checks every lit word against the sound that was written.
 
-Then opens each page in turn by its own sensor.
+Then opens each page in turn by its own sensor, and then touches words on each.
 """
+import itertools
 import os
 import random
 import subprocess
@@ -84,3 +85,40 @@ with open("sensors.txt", "w") as script:
 command[2] = "sensors.txt"
 timeline = subprocess.run(command, check=True, stdout=subprocess.PIPE, text=True).stdout
 assert timeline.splitlines()[1:] == ["\t".join(map(str, row)) for row in expected]
+
+# A child stays on each page, and touches a word every 700 ms for 10 s. Every other touch is for the
+# next page, and is ignored. The story's words that are heard whole are all there, once and in order.
+touched, ignored = {}, []
+with open("touches.txt", "w") as script:
+    for page in range(1, PAGES + 1):
+        start = page * 15_000
+        print(start, "turn", page, "flicker", 40, file=script)
+        for now in range(start + 500, start + 10_000, 700):
+            spot = page, random.randint(1, SENTENCES), random.randint(1, WORDS), "Igbo"
+            touched[now] = spot
+            print(now, "touch", *spot, file=script)
+            print(now + 1, "touch", page % PAGES + 1, 1, 1, "English", file=script)
+            ignored.append(f"Ignored the touch at {now + 1} ms, as page {page % PAGES + 1} wasn't open.")
+
+command[2] = "touches.txt"
+run = subprocess.run(command + ["--pause", "100"], check=True, capture_output=True, text=True)
+assert run.stderr.splitlines()[:-1] == ignored
+with wave.open("out.wav") as output:
+    sound = output.readframes(output.getnframes())
+
+rebuilt = bytearray(len(sound))
+said, story = {}, []
+for row in run.stdout.splitlines()[1:]:
+    *numbers, language, _ = row.split("\t")
+    on_ms, off_ms, on, off, page, sentence, word = map(int, numbers)
+    rebuilt[2 * on:2 * off] = frame_of(page, sentence, word, language) * (off - on)
+    if off_ms - on_ms < WORD_MS:
+        assert language == "English" and off_ms in touched
+    elif language == "Igbo":
+        said[on_ms] = page, sentence, word, language
+    else:
+        story.append((page, sentence, word))
+
+assert rebuilt == sound
+assert said == touched
+assert story == list(itertools.product(*(range(1, n + 1) for n in (PAGES, SENTENCES, WORDS))))
