@@ -117,8 +117,8 @@ pub fn Tables.clip(self, place: Place) -> Clip {
   Clip { address: track.addresses.get(row), frames: track.lengths.get(row) }
 }
 
-// Returns none once the recording has no more words.
-pub fn Tables.cue(self, place: Place, word: Size) -> Cue? {
+// Returns none once the recording has no more words. It's inline since every burst needs it.
+pub inline fn Tables.cue(self, place: Place, word: Size) -> Cue? {
   proved require has_place(@pages, place)
   spec words = recording_at(@pages, place).words
   claim (result is none) == (word >= words.size)
