@@ -2,15 +2,13 @@
 // feel a touch.
 import ./book { Language, Spot }
 import ./inputs { language_after, reading_after, steady_from, steady_reading, touch_after }
-import ./script { Event, is_inside }
+import ./script { Event, Touch, is_inside }
 import ./sensors { Reading }
 
 const swing_ms = 3
 
 // Until `end_ms`, the sensors swing back and forth to what they showed before a turn.
 data Flicker { previous: Reading, start_ms: Size, end_ms: Int }
-
-pub data Touch { at_ms: Size, spot: Spot }
 
 pub type Board {
   pub readonly levels: List<Bool>,

@@ -55,6 +55,7 @@ pub fn Device.touch(edit self, tables: Tables, spot: Spot) -> Bool {
   claim never allocates
   claim result == (@debouncer.page == spot.place.page)
   claim if not result { identical(self, old self) }
+  claim if result { @narrator.frames_played == (old @narrator).resume_frame() }
 
   if @debouncer.page != spot.place.page { return false }
   @narrator.back_up(tables)

@@ -131,7 +131,7 @@ fn report_memory(source: Book, tables: Tables, timing: sensors.Timing) {
 
 spec fn session_of(options: Options, source: Book, events: [script.Event]) -> Session {
   timing = sensors.Timing { settle_ms: u16(options.settle), release_ms: u16(options.release) }
-  Session { pages: source.pages, rate: source.format.rate, timing, events }
+  Session { pages: source.pages, rate: source.format.rate, timing, pause_ms: options.pause, events }
 }
 
 fn run(options: Options) fails Failure {

@@ -65,6 +65,14 @@ pub spec fn Narrator.is_at_sentence_end(self) -> Bool {
     and @frames_played == recording_at(@pages, @place(page)).frames
 }
 
+pub spec fn Narrator.resume_frame(self) -> Int {
+  if @page is some(page) and has_place(@pages, @place(page)) {
+    recording_at(@pages, @place(page)).resume_frame(@frames_played)
+  } else {
+    0
+  }
+}
+
 pub fn Narrator.new(tables: Tables) -> Narrator {
   claim result.pages == tables.pages and result.page is none
 
@@ -91,9 +99,7 @@ pub fn Narrator.follow(edit self, page: Size?, language: Language) {
 pub fn Narrator.back_up(edit self, tables: Tables) {
   proved require tables.pages == @pages
   claim identical(self, Narrator { ..old self, frames_played: @frames_played })
-  claim if @page is some(page) and has_place(@pages, @place(page)) {
-    @frames_played == recording_at(@pages, @place(page)).resume_frame(old @frames_played)
-  }
+  claim @frames_played == (old self).resume_frame()
 
   page = @page else return
   if tables.sentence_count(page) == 0 { return }

@@ -2,20 +2,26 @@
 // proved to play just what its Session does, so these hold of every run.
 part proofs/rules
 
-import ./book { Place, has_place }
+import ./book { Place, Spot, has_place, has_spot, word_at }
 import ./inputs
 import ./script { Event }
 import ./sensors { ignores_later_readings, is_open_while_stopped_on, is_stopped_on }
 import ./session { Session }
 
-// A page that's merely flipped past, or has been left, is never heard, and nor is the language that
-// the switch isn't set to.
+// A page that's merely flipped past, or has been left, is never heard, even if it's touched. Nor
+// is the language that the switch isn't set to, apart from a touched word's own frames.
 pub proof fn only_the_open_page_is_heard(session: Session, frame: Int, place: Place, offset: Int) {
   require frame >= 0 and session.plays(frame, place, offset)
 
   spec ms = session.ms_of(frame)
   claim is_stopped_on(session.readings(ms + 1), session.timing, place.page, ms + 1)
-  claim place.language == session.language_at(ms)
+  claim place.language == session.language_at(ms) or any start in 0..=frame {
+    session.counted_touch(start) is some(spot)
+      and has_spot(session.pages, spot)
+      and spot.place == place
+      and offset == word_at(session.pages, spot).start + frame - start
+      and offset < word_at(session.pages, spot).end
+  }
 
   is_open_while_stopped_on(session.readings(ms + 1), session.timing, place.page, ms + 1)
 }
@@ -47,7 +53,8 @@ pub proof fn a_flicker_starts_and_stops_nothing(session: Session, events: [Event
 }
 
 // After a switch, the very next frame starts the match of the last sentence that was heard, even if
-// the page had ended, and whatever the sensors did while it stayed open.
+// the page had ended, and whatever the sensors did while it stayed open. That's if no touch has
+// counted since.
 pub proof fn a_switch_resumes_at_the_match(
   session: Session,
   last: Int,
@@ -57,17 +64,19 @@ pub proof fn a_switch_resumes_at_the_match(
 ) {
   require 0 <= last < frame
     and has_place(session.pages, place)
-    and session.plays(last, place, offset)
+    and session.narrates(last, place, offset)
   require every between in last + 1..frame { session.is_silent(between) }
   require every since in last..=frame { session.page_at(session.ms_of(since)) == place.page }
+  require is_untouched(session, last + 1, frame)
 
   spec language = session.language_at(session.ms_of(frame))
 
   require language != place.language
 
-  claim session.plays(frame, Place { ..place, language }, 0)
+  claim session.narrates(frame, Place { ..place, language }, 0)
 
   silence_keeps_the_place(session, last, place, offset, frame)
+  interruption_lasts(session, last, frame)
 }
 
 // A page that opens at frame `start` and is left alone is read once, in order and with no gaps. So
@@ -85,15 +94,31 @@ pub proof fn an_open_page_is_read_once(session: Session, top: Place, start: Int,
   keeps_time(session, top, start, frame)
 }
 
-// The page opened at frame `start`, and neither it nor the language has changed by `frame`.
+// The page opened at frame `start`, and by `frame` it hasn't changed or been touched, and nor has
+// the language changed.
 spec fn is_left_alone(session: Session, top: Place, start: Int, frame: Int) -> Bool {
-  0 <= start <= frame
-    and top.page < session.pages.size
-    and (start == 0 or session.page_at(session.ms_of(start - 1)) != top.page)
-    and every since in start..=frame {
-      session.page_at(session.ms_of(since)) == top.page
-        and session.language_at(session.ms_of(since)) == top.language
-    }
+  opens(session, top.page, start)
+    and stays_on(session, top, start, frame)
+    and is_untouched(session, start, frame)
+}
+
+spec fn opens(session: Session, page: Size, frame: Int) -> Bool {
+  page < session.pages.size
+    and session.page_at(session.ms_of(frame)) == page
+    and (frame == 0 or session.page_at(session.ms_of(frame - 1)) != page)
+}
+
+// The page and the switch stay as they are for this place.
+spec fn stays_on(session: Session, place: Place, start: Int, frame: Int) -> Bool {
+  0 <= start <= frame and every since in start..=frame {
+    session.page_at(session.ms_of(since)) == place.page
+      and session.language_at(session.ms_of(since)) == place.language
+  }
+}
+
+// Touches that are ignored don't matter here.
+spec fn is_untouched(session: Session, start: Int, frame: Int) -> Bool {
+  every since in start..=frame { session.counted_touch(since) is none }
 }
 
 // The length in frames of each sentence on a page.
@@ -120,4 +145,5 @@ pub proof fn nothing_follows_the_end(session: Session, end: Int, frame: Int) {
   is_steady(session.events, session.pages.size, ms)
   ignores_later_readings(session.readings(ms), session.readings(ms + 1), session.timing, ms)
   prove session.page_at(ms) == session.page_at(before)
+  prove session.counted_touch(frame) is none
 }

@@ -9,6 +9,7 @@ pub type Action =
   | touch(Spot)
 
 pub data Event { at_ms: Size, action: Action }
+pub data Touch { at_ms: Size, spot: Spot }
 
 // Whether the events are in order of time, and only name pages and words that the book has.
 pub spec fn is_playable(events: [Event], pages: [Page]) -> Bool {

@@ -1,15 +1,15 @@
 // Runs the firmware against a script, a millisecond at a time, and logs what it plays.
 part proofs/simulation
 
-import ./aside { Pause }
-import ./board { Board, Touch }
+import ./aside { Output, Pause }
+import ./board { Board }
 import ./book { Page, Place, has_place, recording_at }
 import ./cues { Tables }
 import ./device { Device }
 import ./narrator { Burst, Narrator, is_in_step }
-import ./script { Event, is_playable }
-import ./sensors { Timing }
-import ./session { Bookmark, Session }
+import ./script { Event, Touch, is_playable }
+import ./sensors { Reading, Timing }
+import ./session { Bookmark, Interruption, Session }
 import ./wav
 
 // A burst, and the frame of the output at which it starts.
@@ -27,12 +27,14 @@ pub data TooLong {}
 pub fn Passage.end(self) -> Size { @at + @burst.frames }
 
 // Every frame is the one that the script calls for, from the right page in the right language, and
-// with its own word lit. The sound ends just when the run is over.
+// with its own word lit. The sound ends just when the run is over, and each ignored touch is
+// listed.
 pub spec fn is_whole_run(session: Session, performance: Performance) -> Bool {
   is_heard_in(session, performance.passages, performance.frames)
     and are_in_step(session.pages, performance.passages)
     and session.is_over(performance.frames)
     and goes_on_until(session, performance.frames)
+    and performance.ignored == session.ignored(session.ms_of(performance.frames) + 1)
 }
 
 spec fn are_in_step(pages: [Page], passages: [Passage]) -> Bool {
@@ -80,6 +82,42 @@ spec fn bookmark_of(narrator: Narrator) -> Bookmark {
   }
 }
 
+// Whether the device is at this place in the story, and has just as much of a touched word and its
+// pause still to play as is left at `frame`.
+spec fn is_at(
+  device: Device,
+  session: Session,
+  bookmark: Bookmark,
+  latest: Interruption?,
+  frame: Int,
+) -> Bool {
+  said = device.aside
+  if bookmark_of(device.narrator) != bookmark { return false }
+  touch = latest else return said.spot is none
+  pause = if bookmark.is_finished(session.pages) { 0 } else { session.pause_frames() }
+  said.spot == touch.spot
+    and said.word_left == max(session.word_end(touch) - frame, 0)
+    and said.word_left + said.pause_left == max(session.word_end(touch) + pause - frame, 0)
+}
+
+// The device has the session's book and settings, and has seen its first `count` readings.
+spec fn has_polled(device: Device, session: Session, count: Int) -> Bool {
+  device.narrator.pages == session.pages
+    and device.pause_frames == session.pause_frames()
+    and device.debouncer.timing == session.timing
+    and device.debouncer.readings == session.readings(count)
+}
+
+// The device has played the frames before this one.
+spec fn has_reached(device: Device, session: Session, frame: Int) -> Bool {
+  is_at(device, session, session.bookmark(frame), session.interruption(frame - 1), frame)
+}
+
+// It has also acted on what the child did by then.
+spec fn is_ready_for(device: Device, session: Session, frame: Int) -> Bool {
+  is_at(device, session, session.place_at(frame), session.interruption(frame), frame)
+}
+
 // Runs until the script is over, the sensors have settled and the book has nothing left to play.
 pub fn run(
   tables: Tables,
@@ -92,7 +130,7 @@ pub fn run(
   claim terminates
   claim never panics
 
-  spec session = Session { pages: tables.pages, rate: format.rate, timing, events }
+  spec session = Session { pages: tables.pages, rate: format.rate, timing, pause_ms, events }
   claim if succeeds {
     is_whole_run(session, result) and result.frames <= format.max_frames()
   }
@@ -112,9 +150,8 @@ pub fn run(
     invariant applied <= events.size and board.events == events[..applied]
     invariant every event in board.events { event.at_ms <= now_ms }
     invariant (frame - 1) * 1000 < now_ms * format.rate <= frame * 1000
-    invariant device.debouncer.timing == timing
-      and device.debouncer.readings == session.readings(now_ms)
-    invariant bookmark_of(device.narrator) == session.bookmark(frame)
+    invariant has_polled(device, session, now_ms) and has_reached(device, session, frame)
+    invariant ignored == session.ignored(now_ms)
     invariant are_in_step(tables.pages, passages) and is_heard_in(session, passages, frame)
     invariant goes_on_until(session, frame) and frame <= format.max_frames()
     decreases format.max_frames() - frame
@@ -129,17 +166,10 @@ pub fn run(
     }
 
     prove board.events == session.events_by(now_ms) by { due_in_order(events, now_ms, applied) }
-    reading = board.reading(now_ms)
-    device.poll(reading, board.language)
-    prove device.debouncer.readings == session.readings(now_ms + 1)
-    prove bookmark_of(device.narrator) == session.steer(session.bookmark(frame), now_ms)
-
-    if board.touched(now_ms) is some(spot) and not device.touch(tables, spot) {
-      ignored.push(Touch { at_ms: now_ms, spot })
-    }
-
     next_poll = format.frame_at(now_ms + 1) else fail TooLong {}
     proof in_millisecond(session, now_ms, frame, next_poll)
+    reading =
+      poll(edit device, tables, board, edit ignored, now_ms, proof_only(frame), proof_only(session))
     frame = play_until(edit device, tables, edit passages, frame, next_poll, proof_only(session))
 
     is_idle = frame < next_poll
@@ -162,6 +192,41 @@ pub fn run(
   }
 }
 
+// Shows the device the sensors and the switch, and then any touch. Returns the sensors' reading.
+fn poll(
+  edit device: Device,
+  tables: Tables,
+  board: Board,
+  edit ignored: List<Touch>,
+  now_ms: Size,
+  frame: ProofOnly<Size>,
+  session: ProofOnly<Session>,
+) -> Reading {
+  proved require session.pages == tables.pages and is_playable(session.events, tables.pages)
+  proved require board.levels.size == tables.pages.size
+    and board.events == session.events_by(now_ms)
+  proved require session.ms_of(frame) == now_ms
+    and (frame == 0 or session.ms_of(frame - 1) != now_ms)
+  proved require has_polled(device, session, now_ms) and has_reached(device, session, frame)
+  proved require ignored == session.ignored(now_ms)
+  claim has_polled(device, session, now_ms + 1) and is_ready_for(device, session, frame)
+  claim ignored == session.ignored(now_ms + 1) and result == session.reading_at(now_ms)
+
+  reading = board.reading(now_ms)
+  device.poll(reading, board.language)
+  prove device.debouncer.readings == session.readings(now_ms + 1)
+  prove bookmark_of(device.narrator) == session.steer(session.bookmark(frame), now_ms)
+  proof backs_up_with_its_bookmark(device.narrator)
+
+  if board.touched(now_ms) is some(spot) and not device.touch(tables, spot) {
+    ignored.push(Touch { at_ms: now_ms, spot })
+  }
+
+  proof finishes_with_its_bookmark(device.narrator)
+  prove bookmark_of(device.narrator) == session.place_at(frame)
+  reading
+}
+
 // Logs what the device plays from frame `start` to the next poll, and returns where it runs out.
 fn play_until(
   edit device: Device,
@@ -171,48 +236,95 @@ fn play_until(
   next_poll: Size,
   session: ProofOnly<Session>,
 ) -> Size {
-  spec ms = session.ms_of(start)
   proved require device.narrator.pages == tables.pages and session.pages == tables.pages
-  proved require start < next_poll
-    and every frame in start..next_poll { session.ms_of(frame) == ms }
-  proved require bookmark_of(device.narrator) == session.steer(session.bookmark(start), ms)
+  proved require is_one_millisecond(session, start, next_poll)
+  proved require is_ready_for(device, session, start)
   proved require are_in_step(tables.pages, passages) and is_heard_in(session, passages, start)
   claim device.narrator.pages == tables.pages and identical(device.debouncer, old device.debouncer)
-  claim bookmark_of(device.narrator) == session.bookmark(next_poll)
+  claim device.pause_frames == old device.pause_frames and has_reached(device, session, next_poll)
   claim are_in_step(tables.pages, passages) and is_heard_in(session, passages, result)
   claim start <= result <= next_poll and is_pause(session, result, next_poll)
-  claim every frame in start..result { not session.is_silent(frame) }
+  claim every frame in start..next_poll { session.is_idle(frame) == (frame >= result) }
 
   var end = start
   while end < next_poll {
     invariant start <= end <= next_poll
-    invariant bookmark_of(device.narrator) == session.steer(session.bookmark(end), ms)
-    invariant end == start or bookmark_of(device.narrator) == session.bookmark(end)
+    invariant if end < next_poll {
+      is_ready_for(device, session, end)
+    } else {
+      has_reached(device, session, end)
+    }
+
+    invariant every frame in start..end { not session.is_idle(frame) }
 
     // The log has all that's heard before `end`, and nothing else.
     invariant are_in_step(tables.pages, passages) and is_heard_in(session, passages, end)
 
-    proof finishes_with_its_bookmark(device.narrator)  // This only makes the proof quicker.
-    burst = match device.play(tables, next_poll - end) {
-      some(:sound(burst)) => burst
-      some(:pause(frames)) => {
-        end += frames
-        continue
+    match play_from(edit device, tables, end, next_poll, session) {
+      some(:sound(burst)) => {
+        log(edit passages, Passage { at: end, burst }, session)
+        end += burst.frames
       }
-      none => {
-        proof stays_silent(session, end, next_poll)
-        break
-      }
+      some(:pause(frames)) => end += frames
+      none => break
     }
 
-    spec offset = burst.address - recording_at(tables.pages, burst.place).address
-    prove session.plays(end, burst.place, offset)
-    proof keeps_playing(session, end, end + burst.frames, burst.place, offset)
-    log(edit passages, Passage { at: end, burst }, session)
-    end += burst.frames
+    proof if end < next_poll { changes_nothing(session, end) }
   }
 
   end
+}
+
+// Plays one burst or pause, which is just what the session has from frame `start`.
+fn play_from(
+  edit device: Device,
+  tables: Tables,
+  start: Size,
+  next_poll: Size,
+  session: ProofOnly<Session>,
+) -> Output? {
+  proved require device.narrator.pages == tables.pages and session.pages == tables.pages
+  proved require is_one_millisecond(session, start, next_poll)
+    and is_ready_for(device, session, start)
+  claim device.narrator.pages == tables.pages and identical(device.debouncer, old device.debouncer)
+  claim device.pause_frames == old device.pause_frames
+
+  spec end = match result {
+    some(:sound(burst)) => start + burst.frames
+    some(:pause(frames)) => start + frames
+    none => next_poll
+  }
+
+  claim start < end <= next_poll and has_reached(device, session, end)
+  claim every frame in start..end { session.is_idle(frame) == (result is none) }
+  claim if result is some(:sound(burst)) {
+    is_in_step(tables.pages, burst) and is_played(session, Passage { at: start, burst })
+  } else {
+    is_pause(session, start, end)
+  }
+
+  proof finishes_with_its_bookmark(device.narrator)
+  spec is_aside = device.aside.word_left > 0 or device.aside.pause_left > 0
+  output = device.play(tables, next_poll - start)
+  proof {
+    match output {
+      some(:sound(burst)) => if is_aside {
+        stays_put(session, start, start + burst.frames)
+      } else {
+        offset = burst.address - recording_at(tables.pages, burst.place).address
+        prove session.narrates(start, burst.place, offset)
+        keeps_playing(session, start, start + burst.frames, burst.place, offset)
+      }
+      some(:pause(frames)) => stays_put(session, start, start + frames)
+      none => stays_put(session, start, next_poll)
+    }
+  }
+
+  output
+}
+
+spec fn is_one_millisecond(session: Session, start: Int, end: Int) -> Bool {
+  0 <= start < end and every frame in start..end { session.ms_of(frame) == session.ms_of(start) }
 }
 
 // Joins a passage to the last one if it just carries on, so a word takes one entry however long it

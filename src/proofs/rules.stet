@@ -1,6 +1,18 @@
 // The inductions behind rules.stet.
 part of rules
 
+// A touch that's in force was so at any frame since it counted.
+proof fn interruption_lasts(session: Session, earlier: Int, frame: Int) {
+  require earlier <= frame
+  claim if session.interruption(frame) is some(touch) and touch.start <= earlier {
+    session.interruption(earlier) == touch
+  }
+
+  decreases frame - earlier
+
+  if earlier < frame { interruption_lasts(session, earlier, frame - 1) }
+}
+
 // While a page stays open and silent, its bookmark stays on the last frame that was heard.
 proof fn silence_keeps_the_place(
   session: Session,
@@ -11,14 +23,16 @@ proof fn silence_keeps_the_place(
 ) {
   require 0 <= last < frame
     and has_place(session.pages, place)
-    and session.plays(last, place, offset)
+    and session.narrates(last, place, offset)
   require every between in last + 1..frame { session.is_silent(between) }
   require every since in last..frame { session.page_at(session.ms_of(since)) == place.page }
+  require is_untouched(session, last + 1, frame - 1)
   claim session.bookmark(frame) == session.bookmark(last + 1)
   decreases frame - last
 
   if frame > last + 1 {
     silence_keeps_the_place(session, last, place, offset, frame - 1)
+    interruption_lasts(session, last, frame - 1)
   }
 }
 
@@ -28,6 +42,7 @@ proof fn keeps_time(session: Session, top: Place, start: Int, frame: Int) {
 
   spec lengths = lengths_at(session, top)
   spec after = session.bookmark(frame + 1)
+  claim session.interruption(frame) is none
   claim session.is_silent(frame) == (frame - start >= lengths.sum())
   claim after.page == top.page and after.language == top.language
   claim if lengths.is_empty() {
@@ -43,7 +58,8 @@ proof fn keeps_time(session: Session, top: Place, start: Int, frame: Int) {
 
   prove session.page_at(session.ms_of(frame)) == top.page
     and session.language_at(session.ms_of(frame)) == top.language
-  before = session.steer(session.bookmark(frame), session.ms_of(frame))
+  prove session.counted_touch(frame) is none
+  before = session.place_at(frame)
   if frame > start {
     keeps_time(session, top, start, frame - 1)
   } else {

@@ -13,32 +13,57 @@ proof fn in_millisecond(session: Session, ms: Int, start: Int, end: Int) {
   require 0 <= ms and (start - 1) * 1000 < ms * session.rate <= start * 1000
   require (end - 1) * 1000 < (ms + 1) * session.rate <= end * 1000
   claim start < end and every frame in start..end { session.ms_of(frame) == ms }
+  claim start == 0 or session.ms_of(start - 1) != ms
+}
+
+// Only a millisecond's first frame can bring a new page, language or touch.
+proof fn changes_nothing(session: Session, frame: Int) {
+  require frame > 0 and session.ms_of(frame - 1) == session.ms_of(frame)
+  claim session.place_at(frame) == session.bookmark(frame)
+  claim session.interruption(frame) == session.interruption(frame - 1)
 }
 
 // Within a millisecond, a sentence that's playing carries on.
 proof fn keeps_playing(session: Session, start: Int, end: Int, place: Place, offset: Int) {
-  require 0 <= start < end and has_place(session.pages, place)
-  require every frame in start..end { session.ms_of(frame) == session.ms_of(start) }
-  require session.plays(start, place, offset)
+  require is_one_millisecond(session, start, end) and has_place(session.pages, place)
+  require session.narrates(start, place, offset)
   require offset + end - start <= recording_at(session.pages, place).frames
-  claim every frame in start..end { session.plays(frame, place, offset + frame - start) }
+  claim every frame in start..end { session.narrates(frame, place, offset + frame - start) }
+  claim session.interruption(end - 1) == session.interruption(start)
   decreases end - start
 
   if end == start + 1 { return }
   keeps_playing(session, start, end - 1, place, offset)
+  changes_nothing(session, end - 1)
+  prove session.narrates(end - 2, place, offset + end - 2 - start)
+  prove session.narrates(end - 1, place, offset + end - 1 - start)
 }
 
-// Within a millisecond, so does silence.
-proof fn stays_silent(session: Session, start: Int, end: Int) {
-  require 0 <= start < end and session.is_silent(start)
-  require every frame in start..end { session.ms_of(frame) == session.ms_of(start) }
-  claim every frame in start..end { session.is_silent(frame) }
-  claim session.bookmark(end) == session.steer(session.bookmark(start), session.ms_of(start))
+// Within a millisecond, a story that's finished or waiting stays where it is.
+proof fn stays_put(session: Session, start: Int, end: Int) {
+  require is_one_millisecond(session, start, end)
+  require session.place_at(start).is_finished(session.pages)
+    or session.interruption(start) is some(touch)
+      and end <= session.word_end(touch) + session.pause_frames()
+  claim every frame in start..end {
+    session.place_at(frame) == session.place_at(start)
+      and session.interruption(frame) == session.interruption(start)
+  }
+
+  claim session.bookmark(end) == session.place_at(start)
   decreases end - start
 
-  if end > start + 1 { stays_silent(session, start, end - 1) }
+  if end == start + 1 { return }
+  stays_put(session, start, end - 1)
+  changes_nothing(session, end - 1)
 }
 
 proof fn finishes_with_its_bookmark(narrator: Narrator) {
   claim narrator.is_finished() == bookmark_of(narrator).is_finished(narrator.pages)
+}
+
+proof fn backs_up_with_its_bookmark(narrator: Narrator) {
+  spec bookmark = bookmark_of(narrator)
+  claim bookmark.back_up(narrator.pages)
+    == Bookmark { ..bookmark, frames_played: narrator.resume_frame() }
 }
