@@ -2,11 +2,11 @@
 // proved to play just what its Session does, so these hold of every run.
 part proofs/rules
 
-import ./book { Place, Spot, has_place, has_spot, word_at }
+import ./book { Page, Place, Spot, has_place, has_spot, recording_at, word_at }
 import ./inputs
 import ./script { Event }
 import ./sensors { ignores_later_readings, is_open_while_stopped_on, is_stopped_on }
-import ./session { Session }
+import ./session { Bookmark, Interruption, Session }
 
 // A page that's merely flipped past, or has been left, is never heard, even if it's touched. Nor
 // is the language that the switch isn't set to, apart from a touched word's own frames.
@@ -127,6 +127,112 @@ spec fn lengths_at(session: Session, top: Place) -> [Int] {
 
   page = session.pages.get(top.page) else return []
   page.sentences.map(sentence => Int(sentence.recording(top.language).frames))
+}
+
+// From the frame at which a touch counts, its word is heard from start to end, and then the pause.
+// Only another touch, a switch or the page's going cuts them short.
+pub proof fn a_touched_word_is_said(session: Session, spot: Spot, start: Int, frame: Int) {
+  require has_spot(session.pages, spot) and session.counted_touch(start) == spot
+
+  spec story = Place { ..spot.place, language: session.language_at(session.ms_of(start)) }
+
+  require stays_on(session, story, start, frame) and is_untouched(session, start + 1, frame)
+
+  spec word = word_at(session.pages, spot)
+  spec offset = word.start + frame - start
+  claim if offset < word.end {
+    session.plays(frame, spot.place, offset) and not session.is_over(frame)
+  }
+
+  claim if offset >= word.end and (offset - word.end) * 1000 < session.pause_ms * session.rate {
+    session.is_silent(frame)
+  }
+
+  touch_stays_in_force(session, spot, start, frame)
+}
+
+// The next three say that touches cost the child none of the story, whichever words she touches and
+// whenever. While the page and the switch stay as they are, each frame of the story is followed by
+// the next, or by the start of its word if a touch cut that word. Nothing follows the page's last.
+pub proof fn touches_cost_no_story(
+  session: Session,
+  last: Int,
+  place: Place,
+  offset: Int,
+  frame: Int,
+) {
+  require last < frame and has_place(session.pages, place) and session.narrates(last, place, offset)
+  require stays_on(session, place, last, frame) and is_story_quiet(session, last + 1, frame)
+
+  spec recording = recording_at(session.pages, place)
+  spec is_touched = not is_untouched(session, last + 1, frame)
+  spec cut = recording.words.first_where(word => word.start <= offset and offset + 1 < word.end)
+  claim if is_touched and cut is some(word) {
+    is_due(session, place, word.start, last + 1, frame)
+  } else if offset + 1 < recording.frames {
+    is_due(session, place, offset + 1, last + 1, frame)
+  } else if place.sentence + 1 < session.pages[place.page].sentences.size {
+    is_due(session, Place { ..place, sentence: place.sentence + 1 }, 0, last + 1, frame)
+  } else {
+    not session.is_telling_story(frame)
+  }
+
+  waits_in_place(session, place, last + 1, frame)
+  interruption_lasts(session, last, frame)
+}
+
+// A page that opens is read from its very top.
+pub proof fn touches_cost_no_beginning(session: Session, top: Place, start: Int, frame: Int) {
+  require top.sentence == 0 and has_place(session.pages, top) and opens(session, top.page, start)
+  require stays_on(session, top, start, frame) and is_story_quiet(session, start, frame)
+  claim is_due(session, top, 0, start, frame)
+
+  waits_in_place(session, top, start, frame)
+  interruption_lasts(session, start, frame)
+}
+
+// A switch at frame `switched` goes to the match of the last sentence that the story was in,
+// whatever has been touched since. It ends any word or pause, so only a new touch can delay that
+// sentence.
+pub proof fn touches_cost_no_match(
+  session: Session,
+  last: Int,
+  place: Place,
+  offset: Int,
+  switched: Int,
+  frame: Int,
+) {
+  require 0 <= last < switched
+    and has_place(session.pages, place)
+    and session.narrates(last, place, offset)
+  require every since in last..switched { session.page_at(session.ms_of(since)) == place.page }
+
+  spec matching = Place { ..place, language: session.language_at(session.ms_of(switched)) }
+
+  require matching.language != session.language_at(session.ms_of(switched - 1))
+  require stays_on(session, matching, switched, frame) and is_story_quiet(session, last + 1, frame)
+
+  claim is_due(session, matching, 0, switched, frame)
+
+  waiting_keeps_the_sentence(session, last, place, offset, switched)
+  waits_in_place(session, matching, switched, frame)
+  interruption_lasts(session, switched, frame)
+}
+
+// None of the story is heard from `start` until `end`, though touched words may be.
+spec fn is_story_quiet(session: Session, start: Int, end: Int) -> Bool {
+  every frame in start..end { not session.is_telling_story(frame) }
+}
+
+// The run isn't over, and this frame of the story is heard at `frame`. It can only be put off by a
+// touch that has counted since `start`, and for no longer than that touch's word and pause.
+spec fn is_due(session: Session, place: Place, offset: Int, start: Int, frame: Int) -> Bool {
+  if session.is_over(frame) { return false }
+  if session.is_telling_story(frame) { return session.narrates(frame, place, offset) }
+  any since in start..=frame {
+    session.counted_touch(since) is some(spot)
+      and frame < session.word_end(Interruption { spot, start: since }) + session.pause_frames()
+  }
 }
 
 // Ending a run loses nothing, as the book would have stayed silent.

@@ -13,6 +13,60 @@ proof fn interruption_lasts(session: Session, earlier: Int, frame: Int) {
   if earlier < frame { interruption_lasts(session, earlier, frame - 1) }
 }
 
+proof fn touch_stays_in_force(session: Session, spot: Spot, start: Int, frame: Int) {
+  require session.counted_touch(start) == spot and is_untouched(session, start + 1, frame)
+  require stays_on(
+    session,
+    Place { ..spot.place, language: session.language_at(session.ms_of(start)) },
+    start,
+    frame,
+  )
+  claim session.interruption(frame) == Interruption { spot, start }
+  decreases frame - start
+
+  if frame > start { touch_stays_in_force(session, spot, start, frame - 1) }
+}
+
+// However many touches come while the story waits, they only send it back once.
+proof fn waits_in_place(session: Session, place: Place, start: Int, frame: Int) {
+  require stays_on(session, place, start, frame) and is_story_quiet(session, start, frame)
+
+  spec first = session.steer(session.bookmark(start), session.ms_of(start))
+  claim session.place_at(frame)
+    == if is_untouched(session, start, frame) { first } else { first.back_up(session.pages) }
+
+  decreases frame - start
+
+  if frame == start { return }
+  waits_in_place(session, place, start, frame - 1)
+  backs_up_once(first, session.pages)
+  prove session.bookmark(frame) == session.place_at(frame - 1)
+  prove session.steer(session.bookmark(frame), session.ms_of(frame)) == session.bookmark(frame)
+}
+
+proof fn backs_up_once(bookmark: Bookmark, pages: [Page]) {
+  claim bookmark.back_up(pages).back_up(pages) == bookmark.back_up(pages)
+}
+
+// While a page stays open and its story waits, neither a touch nor a switch changes its sentence.
+proof fn waiting_keeps_the_sentence(
+  session: Session,
+  last: Int,
+  place: Place,
+  offset: Int,
+  frame: Int,
+) {
+  require 0 <= last < frame and session.narrates(last, place, offset)
+  require is_story_quiet(session, last + 1, frame)
+  require every since in last..frame { session.page_at(session.ms_of(since)) == place.page }
+  claim session.bookmark(frame).sentence == place.sentence
+  decreases frame - last
+
+  if frame > last + 1 {
+    waiting_keeps_the_sentence(session, last, place, offset, frame - 1)
+  }
+}
+
 // While a page stays open and silent, its bookmark stays on the last frame that was heard.
 proof fn silence_keeps_the_place(
   session: Session,
