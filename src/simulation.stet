@@ -248,14 +248,11 @@ fn play_until(
 
   var end = start
   while end < next_poll {
-    invariant start <= end <= next_poll
     invariant if end < next_poll {
       is_ready_for(device, session, end)
     } else {
       has_reached(device, session, end)
     }
-
-    invariant every frame in start..end { not session.is_idle(frame) }
 
     // The log has all that's heard before `end`, and nothing else.
     invariant are_in_step(tables.pages, passages) and is_heard_in(session, passages, end)

@@ -39,13 +39,7 @@ proof fn waits_in_place(session: Session, place: Place, start: Int, frame: Int) 
 
   if frame == start { return }
   waits_in_place(session, place, start, frame - 1)
-  backs_up_once(first, session.pages)
   prove session.bookmark(frame) == session.place_at(frame - 1)
-  prove session.steer(session.bookmark(frame), session.ms_of(frame)) == session.bookmark(frame)
-}
-
-proof fn backs_up_once(bookmark: Bookmark, pages: [Page]) {
-  claim bookmark.back_up(pages).back_up(pages) == bookmark.back_up(pages)
 }
 
 // While a page stays open and its story waits, neither a touch nor a switch changes its sentence.

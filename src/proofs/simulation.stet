@@ -34,7 +34,6 @@ proof fn keeps_playing(session: Session, start: Int, end: Int, place: Place, off
 
   if end == start + 1 { return }
   keeps_playing(session, start, end - 1, place, offset)
-  changes_nothing(session, end - 1)
   prove session.narrates(end - 2, place, offset + end - 2 - start)
   prove session.narrates(end - 1, place, offset + end - 1 - start)
 }
@@ -55,7 +54,6 @@ proof fn stays_put(session: Session, start: Int, end: Int) {
 
   if end == start + 1 { return }
   stays_put(session, start, end - 1)
-  changes_nothing(session, end - 1)
 }
 
 proof fn finishes_with_its_bookmark(narrator: Narrator) {
