@@ -183,7 +183,8 @@ fn report_error(exit_code: u8, message: Str) -> u8 {
   io.report(exit_code, "talking-book: {system.unquoted_line(message)}")
 }
 
-// By itself, cli leaves out a wait's range if the value is huge or isn't a whole number.
+// By itself, cli leaves out the range of a wait or the pause if the value is huge or isn't a whole
+// number.
 fn with_wait_range(problem: cli.Error) -> cli.Error {
   if problem.reason is not :invalid | :bad_number { return problem }
   shortest = match problem.name.unquoted() {
