@@ -78,7 +78,7 @@ These hold for every book, script, pause and pair of waits, however large the bo
 - What's heard is in the language that the switch is set to in that millisecond, unless it's a frame of a touched word, at its own time after the touch.
 - After a switch on a page that has been heard and is still open, the next frame is the first of the sentence that matches the last one that the story was in. That's so during a flicker, in the release time, after the page has ended, and during a touched word or its pause. Only a touch that counts in the switch's own millisecond puts that frame off.
 - A page opens as soon as it settles. While it stays open, the language stays the same and no touch counts, it's read once from the top, with nothing skipped or repeated and no gaps.
-- From the first frame of a touch that counts, its word is heard from start to end, and then there's silence for the pause or the run ends. Only another such touch, a switch or the page's going cuts them short.
+- From the first frame of a touch that counts, its word is heard from start to end, and nothing more is heard for the length of the pause. Only another such touch, a switch or the page's going cuts them short.
 - Touches cost none of the story. It starts at the page's top, or after a switch at the matching sentence. While the page and the switch stay as they are, each of its frames is followed by the next, or by the start of its word if a touch cut that word, and nothing follows the last. It only ever waits for a touched word and its pause, and the run doesn't end while any of it is left.
 - Every frame that's played while a word is lit belongs to that word, and no frame of a word is played while it's dark. That goes for touched words too.
 

@@ -181,11 +181,26 @@ pub proof fn touches_cost_no_story(
   interruption_lasts(session, last, frame)
 }
 
-// A page that opens is read from its very top.
-pub proof fn touches_cost_no_beginning(session: Session, top: Place, start: Int, frame: Int) {
-  require top.sentence == 0 and has_place(session.pages, top) and opens(session, top.page, start)
-  require stays_on(session, top, start, frame) and is_story_quiet(session, start, frame)
+// A page is read from its very top, even if touches hold it up and the language is switched before
+// any of it is heard. `start` is the frame at which it opened, or that of such a switch.
+pub proof fn touches_cost_no_beginning(
+  session: Session,
+  top: Place,
+  opened: Int,
+  start: Int,
+  frame: Int,
+) {
+  require top.sentence == 0 and has_place(session.pages, top) and opens(session, top.page, opened)
+  require 0 <= opened <= start
+    and every since in opened..start { session.page_at(session.ms_of(since)) == top.page }
+  require start == opened or session.language_at(session.ms_of(start - 1)) != top.language
+  require stays_on(session, top, start, frame) and is_story_quiet(session, opened, frame)
   claim is_due(session, top, 0, start, frame)
+
+  if opened < start {
+    prove session.bookmark(opened + 1).sentence == 0
+    waiting_keeps_the_sentence(session, top, opened, start)
+  }
 
   waits_in_place(session, top, start, frame)
   interruption_lasts(session, start, frame)
@@ -214,7 +229,7 @@ pub proof fn touches_cost_no_match(
 
   claim is_due(session, matching, 0, switched, frame)
 
-  waiting_keeps_the_sentence(session, last, place, offset, switched)
+  waiting_keeps_the_sentence(session, place, last, switched)
   waits_in_place(session, matching, switched, frame)
   interruption_lasts(session, switched, frame)
 }

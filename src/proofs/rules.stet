@@ -43,22 +43,14 @@ proof fn waits_in_place(session: Session, place: Place, start: Int, frame: Int) 
 }
 
 // While a page stays open and its story waits, neither a touch nor a switch changes its sentence.
-proof fn waiting_keeps_the_sentence(
-  session: Session,
-  last: Int,
-  place: Place,
-  offset: Int,
-  frame: Int,
-) {
-  require 0 <= last < frame and session.narrates(last, place, offset)
+proof fn waiting_keeps_the_sentence(session: Session, place: Place, last: Int, frame: Int) {
+  require 0 <= last < frame and session.bookmark(last + 1).sentence == place.sentence
   require is_story_quiet(session, last + 1, frame)
   require every since in last..frame { session.page_at(session.ms_of(since)) == place.page }
   claim session.bookmark(frame).sentence == place.sentence
   decreases frame - last
 
-  if frame > last + 1 {
-    waiting_keeps_the_sentence(session, last, place, offset, frame - 1)
-  }
+  if frame > last + 1 { waiting_keeps_the_sentence(session, place, last, frame - 1) }
 }
 
 // While a page stays open and silent, its bookmark stays on the last frame that was heard.
