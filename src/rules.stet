@@ -197,10 +197,7 @@ pub proof fn touches_cost_no_beginning(
   require stays_on(session, top, start, frame) and is_story_quiet(session, opened, frame)
   claim is_due(session, top, 0, start, frame)
 
-  if opened < start {
-    prove session.bookmark(opened + 1).sentence == 0
-    waiting_keeps_the_sentence(session, top, opened, start)
-  }
+  if opened < start { waiting_keeps_the_sentence(session, top, opened, start) }
 
   waits_in_place(session, top, start, frame)
   interruption_lasts(session, start, frame)

@@ -265,8 +265,6 @@ fn play_until(
       some(:pause(frames)) => end += frames
       none => break
     }
-
-    proof if end < next_poll { changes_nothing(session, end) }
   }
 
   end

@@ -16,13 +16,6 @@ proof fn in_millisecond(session: Session, ms: Int, start: Int, end: Int) {
   claim start == 0 or session.ms_of(start - 1) != ms
 }
 
-// Only a millisecond's first frame can bring a new page, language or touch.
-proof fn changes_nothing(session: Session, frame: Int) {
-  require frame > 0 and session.ms_of(frame - 1) == session.ms_of(frame)
-  claim session.place_at(frame) == session.bookmark(frame)
-  claim session.interruption(frame) == session.interruption(frame - 1)
-}
-
 // Within a millisecond, a sentence that's playing carries on.
 proof fn keeps_playing(session: Session, start: Int, end: Int, place: Place, offset: Int) {
   require is_one_millisecond(session, start, end) and has_place(session.pages, place)
