@@ -1,26 +1,30 @@
 # Notes
 
 ## Open questions
-- Should an ignored touch on a script's last line make the sound longer? It "changes nothing", but a run lasts until its script is over. For now the sound runs on to it in silence, as it does to a `language` line that changes nothing.
+- What should a switch do while her place is being kept? The ticket says that the story "carries on where it stopped", and that nothing more is read of a page that had ended, but rule 2 says that a switch resumes at the start of the matching sentence. For now rule 2 wins, just as on an open page. So she comes back to that sentence's start, even if she has switched back again, and a page that had ended reads its last sentence.
 
 ## Rules that must always hold
 1. A word is lit only while its own sound is playing, and for all of that time.
-2. Switching languages resumes at the start of the matching sentence. That's at once, unless a touch counts in the same millisecond. Only a touched word is ever heard in the language that the switch isn't set to.
+2. Switching languages resumes at the start of the matching sentence. That's at once, unless a touch counts in the same millisecond, or the page has been dropped and has yet to come straight back. Only a touched word is ever heard in the language that the switch isn't set to.
 3. A page that's merely flipped past is never read aloud.
 4. A flicker never stops or restarts the story, but a page that has been left goes quiet.
-5. A page that's left open is read once, in order, just as it was recorded, unless a touch counts on it.
+5. A page that's left open is read once from its top or its kept place, in order, just as it was recorded, unless a touch counts on it.
 6. The book plays in a small, fixed amount of working memory, however long the story is.
 7. A run never damages the files that it reads, changes no file but the `--sound` file, and never leaves half of that.
 8. A reader that follows the usual quoting rule gets one row of nine fields for each time that a word is lit, with the word and its language exactly as the book spells them.
 9. With any waits that are accepted, the swings of a single flicker never get a page read, and never stop one.
 10. Touches never cost the child any of the story. While the page and the switch stay as they are, she hears all of it in order, and it repeats nothing but a word that a touch cut.
 11. A touched word is heard only while its page is open, and is lit only while its own sound plays.
+12. Coming straight back never skips any of the story. That's when a page settles again at most `--keep` ms after the millisecond in which it was dropped, and no other page has settled in between.
+13. A place is only ever kept for the page that she left. Any other page starts at its top.
 
 ## Other rules
 - A page is "merely flipped past" until it has lain open for the settling time, which is 400 ms unless `--settle` changes it. A sensor that never stays steady for that long never gets its page read.
 - The sensors and the switch are polled at the start of each millisecond, after all of that millisecond's events. So a page that's turned to at 0 is first heard at 399, on its 400th poll, and events that undo each other at the same time do nothing but end a flicker.
 - A page that has been left carries on until its release time is up, or another page settles. Its word goes dark on the frame at which its sound is cut off.
-- A page that's opened again is read from its top, in whichever language the switch is set to.
+- A page that's opened again too late, or after another has settled, is read from its top, in whichever language the switch is set to.
+- The settling time counts toward `--keep`. So a place is never kept if `--keep` is less than `--settle`.
+- A switch doesn't change how long a place is kept.
 - A sentence follows the last with no pause, so any pause belongs in the samples. A switch that falls exactly between two sentences repeats the earlier one.
 - A switch after a page's end reads that page's last sentence in the new language.
 - A switch acts at once on a page that's in its release time, as the book can't yet know whether that page is coming back. So a finished page that's being turned away may say part of a word.
@@ -32,9 +36,10 @@
 - `--settle` and `--release` are from 4 to 65,535 ms, as each has to outlast a flicker's 3 ms swing, and the firmware counts them in 16 bits.
 - A touch acts after its millisecond's poll, wherever its line is among that millisecond's. So it counts in the millisecond in which its page settles, and not in the one in which it's dropped.
 - Of several touches in one millisecond, the earlier ones are neither played nor reported, even if the last is ignored.
-- A touch only sends the story back if some of a word has been heard and some hasn't. In a gap, or just as a word starts or ends, the story keeps its exact frame.
-- A page has ended once its last sample has, and not its last word. So a touch in that sample's tail is followed by the pause and the rest of the tail.
-- Touched words never change which sentence a switch goes to, even where the story has gone back to a sentence's very first frame.
+- A touch or a drop only sends the story back if some of a word has been heard and some hasn't. In a gap, or just as a word starts or ends, the story keeps its exact frame.
+- A page has ended once its last sample has, and not its last word. So a touch in that sample's tail is followed by the pause and the rest of the tail, and a page that's dropped there comes back to the rest of it.
+- Touched words and coming straight back never change which sentence a switch goes to, even where the story has gone back to a sentence's very first frame.
+- A run lasts until its script is over, even if the last line is an ignored touch. The sound runs on to it in silence.
 - Ignored touches are only reported by a run that succeeds, in order of time.
 - A word's times are rounded up to a frame, and the timeline's milliseconds are rounded down.
 - A sample has to be inside the book's folder. It may have no words, as a sound effect doesn't, and one that's named twice is stored once, even by another path or a symbolic link. A copy or a hard link is another sample.
