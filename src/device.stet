@@ -11,7 +11,9 @@ pub type Device {
   pub readonly aside: Aside,
   pub readonly pause_frames: Size,  // The silence between a touched word and the story.
 }
-  claim @narrator.page == @debouncer.page and @aside.pages == @narrator.pages
+  // The narrator stays on a page that has been dropped for as long as its place is kept.
+  claim if @debouncer.page is not none { @narrator.page == @debouncer.page }
+  claim @aside.pages == @narrator.pages
   claim if @aside.spot is some(spot) { @debouncer.page == spot.place.page }
 
 pub fn Device.new(tables: Tables, timing: Timing, pause_frames: Size) -> Device {
@@ -27,26 +29,40 @@ pub fn Device.new(tables: Tables, timing: Timing, pause_frames: Size) -> Device 
 }
 
 // Runs once a millisecond, with what the page sensors and the language switch show.
-pub fn Device.poll(edit self, reading: Reading, language: Language) {
+pub fn Device.poll(edit self, tables: Tables, reading: Reading, language: Language) {
+  proved require tables.pages == @narrator.pages
   proved require if reading is some(page) { page < @narrator.pages.size }
   claim never allocates
   claim @debouncer.readings == old @debouncer.readings + [reading]
   claim @debouncer.timing == old @debouncer.timing and @narrator.pages == old @narrator.pages
   claim @narrator.language == language and @pause_frames == old @pause_frames
 
-  // The story keeps its sentence for as long as its page stays open, and its place in that sentence
-  // for as long as the language stays the same too. So does a touched word, or its pause.
+  // The story keeps its sentence for as long as its place is kept, and its place in that sentence
+  // for as long as the language stays the same too, but for a word that a drop cuts.
   claim @narrator.sentence
     == if @narrator.page == old @narrator.page { old @narrator.sentence } else { 0 }
-  claim if @narrator.page == old @narrator.page and language == old @narrator.language {
-    @narrator.frames_played == old @narrator.frames_played and identical(@aside, old @aside)
+  claim if @narrator.page != old @narrator.page or language != old @narrator.language {
+    @narrator.frames_played == 0
+  } else if @debouncer.page is none and old @debouncer.page is not none {
+    @narrator.frames_played == (old @narrator).resume_frame()
   } else {
-    @narrator.frames_played == 0 and @aside.spot is none
+    @narrator.frames_played == old @narrator.frames_played
   }
 
+  // A touched word, or its pause, only lasts while its page stays open and the language the same.
+  claim if @debouncer.page == old @debouncer.page and language == old @narrator.language {
+    identical(@aside, old @aside)
+  } else {
+    @aside.spot is none
+  }
+
+  was_open = @debouncer.page
   @debouncer.poll(reading)
-  if @debouncer.page != @narrator.page or language != @narrator.language { @aside.stop() }
-  @narrator.follow(@debouncer.page, language)
+  if @debouncer.page != was_open or language != @narrator.language { @aside.stop() }
+
+  page = if @debouncer.is_keeping_place() { @narrator.page } else { @debouncer.page }
+  @narrator.follow(page, language)
+  if was_open is not none and @debouncer.page is none { @narrator.back_up(tables) }
 }
 
 // Runs after the poll, in a millisecond in which a word is touched. Returns whether it counts.
@@ -88,6 +104,7 @@ pub fn Device.play(edit self, tables: Tables, max_frames: Size) -> Output? {
     )
   }
 
+  if @debouncer.page is none { return none }
   if @aside.play(tables, max_frames) is some(output) { return output }
   :sound(try @narrator.play(tables, max_frames))
 }
@@ -106,11 +123,11 @@ pub fn switch_resumes_at_match(
   require max_frames > 0
   proved require tables.pages == device.narrator.pages and book.has_place(tables.pages, place)
   proved require if reading is some(page) { page < tables.pages.size }
-  proved require device.narrator.page == place.page and device.narrator.sentence == place.sentence
+  proved require device.debouncer.page == place.page and device.narrator.sentence == place.sentence
   proved require device.narrator.language != place.language
   claim result
 
-  device.poll(reading, place.language)
+  device.poll(tables, reading, place.language)
   next = device.play(tables, max_frames)
 
   spec readings = device.debouncer.readings

@@ -1,7 +1,7 @@
 import bytes
 import ./helpers { small_book }
 
-const timing = Timing { settle_ms: 5, release_ms: 4 }
+const timing = Timing { settle_ms: 5, release_ms: 4, keep_ms: 0 }
 
 // These are "Good", whose sound is bc, and "Ìjàpá", whose sound is HIJK. Both are on page 1.
 const good = Spot { place: book.Place { page: 0, sentence: 0, language: :first }, word: 0 }
@@ -9,13 +9,18 @@ const tortoise = Spot { place: book.Place { page: 0, sentence: 1, language: :sec
 
 // Takes a page's number for each millisecond, or a dot for none, and returns the sound of each,
 // with a dash for a pause.
-fn heard(readings: Str, switch_at: Int = 99, touches: [(Int, Spot)] = []) -> Text {
+fn heard(
+  readings: Str,
+  switch_at: Int = 99,
+  touches: [(Int, Spot)] = [],
+  keep_ms: u16 = 0,
+) -> Text {
   source = small_book()
   tables = Tables(source.pages)
-  var device = Device(tables, timing, 2), sound = List<u8>()
+  var device = Device(tables, Timing { ..timing, keep_ms }, 2), sound = List<u8>()
   for ms, digit in readings.bytes {
     reading: Reading = if digit == '.' { none } else { Int(digit - '1') }
-    device.poll(reading, if ms < switch_at { :first } else { :second })
+    device.poll(tables, reading, if ms < switch_at { :first } else { :second })
     for (at, spot) in touches {
       if at == ms { _ = device.touch(tables, spot) }
     }
@@ -105,6 +110,51 @@ test "a touched word lasts through a flicker, and is forgotten with its page" {
   expect heard("111111111222222222", touches: [(11, tortoise)]) == "....abcdefgH.mno.."
 }
 
+test "a page that comes straight back carries on, from the start of a word that was cut" {
+  expect heard("11111....11111111", keep_ms: 5) == "....abcd.....defg"
+  expect heard("111111....11111111", keep_ms: 5) == "....abcde.....fghi"
+  expect heard("1111111....11111111", keep_ms: 5) == "....abcdef.....ghij"
+  expect heard("1111111111....11111111", keep_ms: 5) == "....abcdefghi.....ghij"
+}
+
+test "a place is kept for just as long as it's meant to be, counting from the latest drop" {
+  expect heard("111111......111111", keep_ms: 7) == "....abcde.......fg"
+  expect heard("111111.......111111", keep_ms: 7) == "....abcde........ab"
+  expect heard("111111......11111......111111", keep_ms: 7) == "....abcde.......fghi.......gh"
+  expect heard("111111{".".repeat(65_534)}111111", 99_999, keep_ms: 65_535).ends_with(".fg")
+  expect heard("111111{".".repeat(65_535)}111111", 99_999, keep_ms: 65_535).ends_with(".ab")
+}
+
+test "a peek at another page keeps her place, unless that page settles" {
+  expect heard("1111112222111111", keep_ms: 99) == "....abcde.....fg"
+  expect heard("11111122222111111", keep_ms: 99) == "....abcde.mno..ab"
+  expect heard("11111133333111111", keep_ms: 99) == "....abcde......ab"
+}
+
+test "a page whose place is kept is silent when it's only flipped past" {
+  expect heard("111111....1111.1111.", keep_ms: 99) == "....abcde..........."
+}
+
+test "a page that had ended has nothing more to read" {
+  expect heard("22222....2222222", keep_ms: 99) == "....mno........."
+}
+
+test "a drop ends a touched word or its pause, but keeps the story's own place" {
+  expect heard("1111111....111111", 99, [(8, tortoise)], 99) == "....abcdHI.....de"
+  expect heard("11111111....111111", 99, [(8, good)], 99) == "....abcdbc-.....de"
+}
+
+test "a touch is ignored until the page has settled again" {
+  expect heard("111111....111111", 99, [(each(9..14), good)], 99) == "....abcde.....fg"
+  expect heard("111111....1111111111", 99, [(14, good)], 99) == "....abcde.....bc--fg"
+}
+
+test "a switch while a place is kept goes to the matching sentence, even if the page had ended" {
+  expect heard("111111111....111111", each(12..=17), keep_ms: 5) == "....abcdefgh.....GH"
+  expect heard("11111111111....111111", each(14..=19), keep_ms: 5) == "....abcdefghij.....GH"
+  expect heard("111111111.....111111", each(12..=18), keep_ms: 5) == "....abcdefgh......AB"
+}
+
 test "the working memory is tiny" {
-  expect (try bytes.memory_size(Device(Tables(small_book().pages), timing, 2))) <= 192
+  expect (try bytes.memory_size(Device(Tables(small_book().pages), timing, 2))) <= 208
 }

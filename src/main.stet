@@ -130,7 +130,12 @@ fn report_memory(source: Book, tables: Tables, timing: sensors.Timing) {
 }
 
 spec fn session_of(options: Options, source: Book, events: [script.Event]) -> Session {
-  timing = sensors.Timing { settle_ms: u16(options.settle), release_ms: u16(options.release) }
+  timing = sensors.Timing {
+    settle_ms: u16(options.settle),
+    release_ms: u16(options.release),
+    keep_ms: 0,
+  }
+
   Session { pages: source.pages, rate: source.format.rate, timing, pause_ms: options.pause, events }
 }
 
@@ -165,7 +170,12 @@ fn run(options: Options) fails Failure {
   source = read_book(options)
   events = read_script(options, source)
   tables = Tables(source.pages)
-  timing = sensors.Timing { settle_ms: u16(options.settle), release_ms: u16(options.release) }
+  timing = sensors.Timing {
+    settle_ms: u16(options.settle),
+    release_ms: u16(options.release),
+    keep_ms: 0,
+  }
+
   performance = simulation.run(tables, source.format, timing, options.pause, events) catch _ {
     fail :mistake("the narration lasts longer than a WAV file can")
   }

@@ -136,7 +136,7 @@ test "ignored touches are reported before the memory, if the run succeeds" with 
     expect outcome.stderr == """
       Ignored the touch at 0 ms, as page 4 wasn't open.
       Ignored the touch at 12000 ms, as page 1 wasn't open.
-      The book needs 31 bytes of sound and 176 of cues, and 192 bytes of working memory.
+      The book needs 31 bytes of sound and 176 of cues, and 208 bytes of working memory.
 
       """
     expect run_command("story turns --sound nowhere/out.wav")

@@ -319,7 +319,7 @@ fn expect_model(story: Story, moves: Moves, settle: Wait, release: Wait, pause: 
 
   source = book_of(story)
   events = script.parse(script_of(story, moves), source)
-  timing = Timing { settle_ms: u16(settle), release_ms: u16(release) }
+  timing = Timing { settle_ms: u16(settle), release_ms: u16(release), keep_ms: 0 }
   performance = simulation.run(Tables(source.pages), source.format, timing, pause, events)
 
   var sound = List<u8>(), timeline = List<u8>()

@@ -82,7 +82,7 @@ test "an ordinary reader gets a row for each lit word, spelled as it is in the b
 
   sample = wav_file(one_per_ms, List.filled(phrases.size + 1, u8('a')))
   source = parse_book("{text}sample Igbo a", _ => copy sample)
-  timing = Timing { settle_ms: 400, release_ms: 50 }
+  timing = Timing { settle_ms: 400, release_ms: 50, keep_ms: 3000 }
   events = script.parse("0 turn 1", source)
   performance = simulation.run(Tables(source.pages), source.format, timing, 0, events)
 

@@ -10,6 +10,7 @@ pub type Wait = u16 where it >= 4
 pub data Timing {
   settle_ms: Wait,   // A page is read once it has shown for this long without a break.
   release_ms: Wait,  // It's dropped once it hasn't shown at all for this long.
+  keep_ms: u16,      // Its place is kept if it settles again at most this long after that.
 }
 
 pub type Debouncer {
@@ -18,6 +19,9 @@ pub type Debouncer {
   away_ms: u16 = 0,  // How long it is since `page` showed.
   latest: Reading = none,
   steady_ms: u16 = 0,  // How long `latest` has lasted, up to the time that it needs to settle.
+
+  // How long no page has been open, until that's longer than a place is kept.
+  pub readonly closed_ms: u32 = 0,
 
   // Every reading so far.
   pub readonly readings: ProofOnly<List<Reading>> = proof_only([]),
@@ -145,7 +149,13 @@ pub fn Debouncer.poll(edit self, reading: Reading) {
   if @steady_ms < @timing.settle_ms { @steady_ms += 1 }
   if reading is not none and @steady_ms == @timing.settle_ms { @page = reading }
 
-  if @page is none { return }
-  @away_ms = if reading == @page { 0 } else { @away_ms + 1 }
-  if @away_ms == @timing.release_ms { @page = none }
+  if @page is not none {
+    @away_ms = if reading == @page { 0 } else { @away_ms + 1 }
+    if @away_ms == @timing.release_ms { @page = none }
+  }
+
+  if @page is not none { @closed_ms = 0 } else if @is_keeping_place() { @closed_ms += 1 }
 }
+
+// Whether no page is open, and the last one would be in time if it settled in the next poll.
+pub fn Debouncer.is_keeping_place(self) -> Bool { @page is none and @closed_ms <= @timing.keep_ms }

@@ -1,6 +1,6 @@
 // Takes a reading for each millisecond, where a dot is none, and returns the page chosen in each.
 fn debounced(readings: Str, settle_ms: Wait = 5, release_ms: Wait = 4) -> Text {
-  var debouncer = Debouncer(Timing { settle_ms, release_ms }), chosen = ""
+  var debouncer = Debouncer(Timing { settle_ms, release_ms, keep_ms: 0 }), chosen = ""
   for reading in readings.bytes {
     debouncer.poll(if reading == '.' { none } else { Int(reading - '0') })
     chosen.add(if debouncer.page is some(page) { "{page}" } else { "." })
@@ -38,7 +38,7 @@ test "a page that settles doesn't wait for the last one's release" {
 
 test "the shortest and the longest waits" {
   expect debounced("1111....22223333....", settle_ms: 4, release_ms: 4) == "...1111....22223333."
-  var debouncer = Debouncer(Timing { settle_ms: 65_535, release_ms: 65_535 })
+  var debouncer = Debouncer(Timing { settle_ms: 65_535, release_ms: 65_535, keep_ms: 0 })
   for ms in 1..=140_000 {
     debouncer.poll(if ms <= 70_000 { 0 } else { none })
     expect (debouncer.page == 0) == (65_535 <= ms < 135_535)

@@ -213,7 +213,7 @@ fn poll(
   claim ignored == session.ignored(now_ms + 1) and result == session.reading_at(now_ms)
 
   reading = board.reading(now_ms)
-  device.poll(reading, board.language)
+  device.poll(tables, reading, board.language)
   prove device.debouncer.readings == session.readings(now_ms + 1)
   prove bookmark_of(device.narrator) == session.steer(session.bookmark(frame), now_ms)
   proof backs_up_with_its_bookmark(device.narrator)

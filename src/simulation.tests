@@ -3,7 +3,8 @@ import ./helpers { small_book }
 fn perform(script_text: Str) -> Performance {
   source = small_book()
   events = script.parse(script_text, source)
-  run(Tables(source.pages), source.format, Timing { settle_ms: 4, release_ms: 4 }, 3, events)
+  timing = Timing { settle_ms: 4, release_ms: 4, keep_ms: 10 }
+  run(Tables(source.pages), source.format, timing, 3, events)
 }
 
 // Returns the sound of each millisecond, with a dot for silence.
@@ -81,6 +82,12 @@ test "a touched word has a passage of its own, even beside the same word" {
   expect passages.map(passage => (passage.at, passage.end())) == [(3, 4), (4, 7), (7, 10), (13, 16)]
 }
 
+test "a run waits for a page that's settling again, but not for one that might come back" {
+  expect heard("0 turn 1\n4 close") == "...abcd"
+  expect heard("0 turn 1\n4 close\n8 turn 1") == "...abcd....defghij"
+  expect heard("0 turn 2\n4 close\n8 turn 2") == "...mno....."
+}
+
 test "a switch and a turn still work after more than an hour" {
   set_time_limit(120s)
   performance = perform("4200000 turn 1\n4200011 language Yoruba\n4200013 turn 2")
@@ -96,14 +103,14 @@ test "a switch and a turn still work after more than an hour" {
 test "a run that outlasts a WAV file fails" {
   fastest = wav.Format { rate: 0xffff_ffff, channels: 1, depth: 1 }
   events = [Event { at_ms: 0, action: :turn(0, 0) }]
-  timing = Timing { settle_ms: 2000, release_ms: 4 }
+  timing = Timing { settle_ms: 2000, release_ms: 4, keep_ms: 0 }
   expect run(Tables(small_book().pages), fastest, timing, 0, events) fails TooLong {}
 }
 
 test "a pause that outlasts a WAV file only fails if it isn't cut short" {
   source = small_book()
   fastest = wav.Format { rate: 0xffff_ffff, channels: 1, depth: 1 }
-  timing = Timing { settle_ms: 4, release_ms: 4 }
+  timing = Timing { settle_ms: 4, release_ms: 4, keep_ms: 0 }
   touch = "0 turn 1\n3 touch 1 1 1 English"
   expect run(
     Tables(source.pages),
