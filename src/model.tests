@@ -15,6 +15,7 @@ type Length = Int where 1 <= it <= 4
 type Wait = Int where 4 <= it <= 7
 type Delay = Int where 0 <= it <= 15
 type Pause = Int where 0 <= it <= 5
+type Keep = Int where 0 <= it <= 20
 type PageIndex = Int where 0 <= it <= 2
 
 // Each word is the pause before it and its length, in milliseconds.
@@ -231,21 +232,41 @@ fn requeue_cut_word(story: Story, edit queue: List<Frame>) {
   queue = frames_of(story, cut).filter(frame => frame.index < index) + queue
 }
 
+// What was left of a page when it was dropped.
+data Dropped { page: Int, at_ms: Int, sentence: Int, queue: List<Frame> }
+
 // `ignored` has the time and the page of each touch that's ignored.
 data Outcome { played: List<Frame?>, ignored: List<(Size, Size)> }
 
-fn model(story: Story, moves: Moves, settle: Wait, release: Wait, pause: Pause) -> Outcome {
+fn model(
+  story: Story,
+  moves: Moves,
+  settle: Wait,
+  release: Wait,
+  pause: Pause,
+  keep: Keep,
+) -> Outcome {
   inputs = inputs_of(moves)
   touches = touches_by_ms(story, moves)
   var played = List<Frame?>(), queue = List<Frame>(), seen = List<Int?>()
   var current = Input { page: none, language: 0 }, sentence = 0
   var interruption = List<Frame?>(), ignored = List<(Size, Size)>()
+  var dropped: Dropped? = none
   loop {
     ms = ms_of(played.size)
     input = inputs[min(ms, inputs.size - 1)]
     if seen.size == ms {
       seen.push(input.page)
       next = Input { ..input, page: open_page(seen, current.page, settle, release) }
+      if current.page is some(page) and next.page is none {
+        requeue_cut_word(story, edit queue)
+        dropped = Dropped { page, at_ms: ms, sentence, queue }
+      }
+
+      if next.language != current.language and edit dropped is some(left) {
+        left.queue = rest_of_page(story, left.page, left.sentence, next.language)
+      }
+
       if next.page != current.page { sentence = 0 }
       if next != current {
         interruption = []
@@ -253,6 +274,13 @@ fn model(story: Story, moves: Moves, settle: Wait, release: Wait, pause: Pause) 
           rest_of_page(story, page, sentence, next.language)
         } else {
           []
+        }
+      }
+
+      if next.page is some(page) and dropped.take() is some(left) {
+        if page == left.page and ms - left.at_ms <= keep {
+          sentence = left.sentence
+          queue = left.queue
         }
       }
 
@@ -311,7 +339,7 @@ fn sound_of(played: [Frame?]) -> List<u8> {
   sound
 }
 
-fn expect_model(story: Story, moves: Moves, settle: Wait, release: Wait, pause: Pause) {
+fn expect_model(story: Story, moves: Moves, settle: Wait, release: Wait, pause: Pause, keep: Keep) {
   if story.all(page => page.is_empty()) {
     expect book_of(story) fails lines.Mistake { message: "the book has no sentences", .. }
     return
@@ -319,14 +347,14 @@ fn expect_model(story: Story, moves: Moves, settle: Wait, release: Wait, pause: 
 
   source = book_of(story)
   events = script.parse(script_of(story, moves), source)
-  timing = Timing { settle_ms: u16(settle), release_ms: u16(release), keep_ms: 0 }
+  timing = Timing { settle_ms: u16(settle), release_ms: u16(release), keep_ms: u16(keep) }
   performance = simulation.run(Tables(source.pages), source.format, timing, pause, events)
 
   var sound = List<u8>(), timeline = List<u8>()
   _ = output.write_sound(source, performance, piece => sound.extend(piece))
   output.write_timeline(source, performance, piece => timeline.extend(piece))
 
-  Outcome { played, ignored } = model(story, moves, settle, release, pause)
+  Outcome { played, ignored } = model(story, moves, settle, release, pause, keep)
   expect timeline.utf8_lossy().lines()[1..].join("\n") == timeline_of(played).join("\n")
   expect sound == wav_file(format, sound_of(played))
   expect performance.ignored.map(touch => (touch.at_ms, touch.spot.place.page)) == ignored
@@ -338,8 +366,9 @@ test "the sound and the timeline match the model" (
   settle: Wait,
   release: Wait,
   pause: Pause,
+  keep: Keep,
 ) {
-  expect_model(story, moves, settle, release, pause)
+  expect_model(story, moves, settle, release, pause, keep)
 }
 
 // Each is a delay and a word to touch, or none for a switch.
@@ -355,5 +384,28 @@ test "they match it too while a child stays on one page, and touches and switche
     moves.push((delay, if pick is some(word) { :touch_here(word) } else { :switch }))
   }
 
-  expect_model(story, moves, 4, 4, pause)
+  expect_model(story, moves, 4, 4, pause, 0)
+}
+
+// She leaves for a while, by shutting the book or peeking at a page, and may fidget meanwhile.
+data Trip { after: Delay, peek: PageIndex?, fidget: (Delay, u8?)?, back_after: Delay }
+type Trips = List<Trip> where it.size <= 9
+
+test "they match it too while a child keeps leaving one page and coming back" (
+  story: Story,
+  trips: Trips,
+  pause: Pause,
+  keep: Keep,
+) {
+  var moves: List<(Delay, Move)> = [(0, :turn(0))]
+  for trip in trips {
+    moves.push((trip.after, if trip.peek is some(page) { :turn(page) } else { :close(0) }))
+    if trip.fidget is some((delay, pick)) {
+      moves.push((delay, if pick is some(word) { :touch(0, word) } else { :switch }))
+    }
+
+    moves.push((trip.back_after, :turn(0)))
+  }
+
+  expect_model(story, moves, 6, 4, pause, keep)
 }
