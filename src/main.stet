@@ -20,6 +20,8 @@ import ./simulation { Performance, is_whole_run }
 // This has the range of a sensors.Wait, but for a u16, cli would tell the user that 0 is allowed.
 type Milliseconds = Int where 4 <= it <= 65_535
 
+type KeepTime = Int where 0 <= it <= 65_535
+
 // Plays a bilingual sound book as a child turns its pages, and prints a timeline of lit words.
 data Options {
   folder: cli.File,            // a folder with book.txt and its samples
@@ -28,6 +30,7 @@ data Options {
   settle: Milliseconds = 400,  // how long a page has to lie still before it's read
   release: Milliseconds = 50,  // how long a page has to be gone before it goes quiet
   pause: aside.Pause = 500,    // how long the story waits after a touched word
+  keep: KeepTime = 3000,       // how long a page's place is kept once it goes quiet
 }
 
 Options is cli.Cli {
@@ -36,7 +39,8 @@ Options is cli.Cli {
   sound as "--sound FILE",
   settle as "--settle MS",
   release as "--release MS",
-  pause as "--pause MS"
+  pause as "--pause MS",
+  keep as "--keep MS"
 }
 
 // Each case holds the message for the user.
@@ -133,7 +137,7 @@ spec fn session_of(options: Options, source: Book, events: [script.Event]) -> Se
   timing = sensors.Timing {
     settle_ms: u16(options.settle),
     release_ms: u16(options.release),
-    keep_ms: 0,
+    keep_ms: u16(options.keep),
   }
 
   Session { pages: source.pages, rate: source.format.rate, timing, pause_ms: options.pause, events }
@@ -173,7 +177,7 @@ fn run(options: Options) fails Failure {
   timing = sensors.Timing {
     settle_ms: u16(options.settle),
     release_ms: u16(options.release),
-    keep_ms: 0,
+    keep_ms: u16(options.keep),
   }
 
   performance = simulation.run(tables, source.format, timing, options.pause, events) catch _ {
@@ -193,13 +197,12 @@ fn report_error(exit_code: u8, message: Str) -> u8 {
   io.report(exit_code, "talking-book: {system.unquoted_line(message)}")
 }
 
-// By itself, cli leaves out the range of a wait or the pause if the value is huge or isn't a whole
-// number.
+// By itself, cli leaves out the range of a time if the value is huge or isn't a whole number.
 fn with_wait_range(problem: cli.Error) -> cli.Error {
   if problem.reason is not :invalid | :bad_number { return problem }
   shortest = match problem.name.unquoted() {
     "--settle" | "--release" => 4
-    "--pause" => 0
+    "--pause" | "--keep" => 0
     else => return problem
   }
 

@@ -118,6 +118,30 @@ test "a bad pause is refused with its own range" with scenarios {
   })
 }
 
+test "a bad time to keep a place is refused as a bad pause is" with scenarios {
+  with_book(() => {
+    for keep in ["-1", "65536", "99999999999999999999", "0.5", "500ms", ""] {
+      expect run_command("{play} --keep={keep}")
+        == refusal(2, "--keep must be 0 to 65535 (see --help)")
+    }
+
+    expect read_file_bytes("out.wav") is none
+    help = run_command("--help").stdout.lines()
+    expect help.any(line => line.contains("--keep") and line.contains("(0 to 65535)"))
+  })
+}
+
+test "a place is kept for 3,000 ms, unless that's set" with scenarios {
+  (option, ms) = each(("", 3000), ("--keep 4", 4), ("--keep 65535", 65_535))
+  (late, rest) = each((0, "defghij"), (1, "abcdefghij"))
+  with_book(() => {
+    write_file("turns", "0 turn 1\n4 close\n{4 + ms + late} turn 1")
+    expect run_command("{play} --settle 4 --release 4 {option}").exit_code == 0
+    expect read_file_bytes("out.wav")
+      == after_silence(3, concat(["abcd", List.filled(ms + late, u8(128)), rest]))
+  })
+}
+
 test "the pause is 500 ms, unless it's set" with scenarios {
   (option, ms) = each(("", 500), ("--pause 0", 0), ("--pause 65535", 65_535))
   with_book(() => {
@@ -566,12 +590,11 @@ test "a touched word lasts through a flicker, but is cut off when its page is dr
     "499|500|3992|4000|1|1|2|English|is",
     "500|640|4000|5120|1|2|3|English|hungry.",
     "720|749|5760|5992|1|1|3|English|Tortoise.",
-    "1219|1279|9752|10232|1|1|1|English|This",
-    "1299|1359|10392|10872|1|1|2|English|is",
-    "1379|1499|11032|11992|1|1|3|English|Tortoise.",
-    "1551|1611|12408|12888|1|2|1|English|He",
-    "1631|1691|13048|13528|1|2|2|English|is",
-    "1711|1851|13688|14808|1|2|3|English|hungry.",
+    "1199|1259|9592|10072|1|1|2|English|is",
+    "1279|1399|10232|11192|1|1|3|English|Tortoise.",
+    "1451|1511|11608|12088|1|2|1|English|He",
+    "1531|1591|12248|12728|1|2|2|English|is",
+    "1611|1751|12888|14008|1|2|3|English|hungry.",
   ]
   with_touches(turns, () => {
     expect_outputs("", rows, [
@@ -581,7 +604,7 @@ test "a touched word lasts through a flicker, but is cut off when its page is dr
       ('.', 80),
       ('A', 29),
       ('.', 450),
-      ('A', 352),
+      ('A', 252),
       ('C', 352),
     ])
   })
