@@ -1,7 +1,7 @@
 #!/usr/bin/env python3
 """Plays an hour of a 300-page book, and checks every lit word against the sound that was written.
 
-Then opens each page in turn by its own sensor, and then touches words on each.
+Then opens each page in turn by its own sensor, touches words on each, and keeps leaving each.
 """
 import itertools
 import os
@@ -121,4 +121,37 @@ for row in run.stdout.splitlines()[1:]:
 
 assert rebuilt == sound
 assert said == touched
+assert story == list(itertools.product(*(range(1, n + 1) for n in (PAGES, SENTENCES, WORDS))))
+
+# A thumb or a peek at the next page drops each page ten times, and she comes straight back. The
+# words that are heard whole are again all there, once and in order, and only a drop cuts any.
+drops = set()
+with open("returns.txt", "w") as script:
+    for page in range(1, PAGES + 1):
+        now = page * 25_000
+        print(now, "turn", page, file=script)
+        for _ in range(10):
+            now += random.randrange(400, 1000)
+            print(now, random.choice([f"sensor {page} off", f"turn {page % PAGES + 1}"]), file=script)
+            drops.add(now + 49)
+            now += random.randrange(50, 400)
+            print(now, "turn", page, file=script)
+
+command[2] = "returns.txt"
+timeline = subprocess.run(command, check=True, stdout=subprocess.PIPE, text=True).stdout
+with wave.open("out.wav") as output:
+    sound = output.readframes(output.getnframes())
+
+rebuilt = bytearray(len(sound))
+story = []
+for row in timeline.splitlines()[1:]:
+    *numbers, language, _ = row.split("\t")
+    on_ms, off_ms, on, off, page, sentence, word = map(int, numbers)
+    rebuilt[2 * on:2 * off] = frame_of(page, sentence, word, language) * (off - on)
+    if off_ms - on_ms < WORD_MS:
+        assert off_ms in drops
+    else:
+        story.append((page, sentence, word))
+
+assert rebuilt == sound
 assert story == list(itertools.product(*(range(1, n + 1) for n in (PAGES, SENTENCES, WORDS))))
