@@ -58,9 +58,12 @@ pub fn Device.poll(edit self, tables: Tables, reading: Reading, language: Langua
 
   was_open = @debouncer.page
   @debouncer.poll(reading)
-  if @debouncer.page != was_open or language != @narrator.language { @aside.stop() }
-
   page = if @debouncer.is_keeping_place() { @narrator.page } else { @debouncer.page }
+  if @debouncer.page == was_open and page == @narrator.page and language == @narrator.language {
+    return
+  }
+
+  @aside.stop()
   @narrator.follow(page, language)
   if was_open is not none and @debouncer.page is none { @narrator.back_up(tables) }
 }

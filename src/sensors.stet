@@ -147,14 +147,19 @@ pub fn Debouncer.poll(edit self, reading: Reading) {
   }
 
   if @steady_ms < @timing.settle_ms { @steady_ms += 1 }
-  if reading is not none and @steady_ms == @timing.settle_ms { @page = reading }
+  if reading is not none and @steady_ms == @timing.settle_ms {
+    @page = reading
+    @away_ms = 0
+    @closed_ms = 0
+    return
+  }
 
   if @page is not none {
     @away_ms = if reading == @page { 0 } else { @away_ms + 1 }
     if @away_ms == @timing.release_ms { @page = none }
   }
 
-  if @page is not none { @closed_ms = 0 } else if @is_keeping_place() { @closed_ms += 1 }
+  if @is_keeping_place() { @closed_ms += 1 }
 }
 
 // Whether no page is open, and the last one would be in time if it settled in the next poll.
