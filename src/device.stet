@@ -37,6 +37,10 @@ pub fn Device.poll(edit self, tables: Tables, reading: Reading, language: Langua
   claim @debouncer.timing == old @debouncer.timing and @narrator.pages == old @narrator.pages
   claim @narrator.language == language and @pause_frames == old @pause_frames
 
+  // The story only stays on a page that isn't open while its place is kept.
+  claim @narrator.page
+    == if @debouncer.is_keeping_place() { old @narrator.page } else { @debouncer.page }
+
   // The story keeps its sentence for as long as its place is kept, and its place in that sentence
   // for as long as the language stays the same too, but for a word that a drop cuts.
   claim @narrator.sentence

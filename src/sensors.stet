@@ -28,7 +28,9 @@ pub type Debouncer {
 }
   claim @page == open_page(@readings, @timing, @readings.size)
 
-  // The two counters are exact.
+  claim if @page is none { @closed_ms <= @timing.keep_ms + 1 } else { @closed_ms == 0 }
+
+  // The other two counters are exact.
   claim (@steady_ms == 0) == @readings.is_empty()
   claim @steady_ms <= @timing.settle_ms and held(@readings, @latest, @steady_ms, @readings.size)
   claim if @steady_ms < @timing.settle_ms and @steady_ms < @readings.size {
@@ -139,6 +141,8 @@ pub fn Debouncer.poll(edit self, reading: Reading) {
   } else {
     @page == old @page
   }
+
+  claim @closed_ms == if @page is none { min(old @closed_ms + 1, @timing.keep_ms + 1) } else { 0 }
 
   @readings = proof_only(@readings + [reading])
   if reading != @latest {

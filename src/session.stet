@@ -46,6 +46,31 @@ pub spec fn Session.page_at(self, ms: Int) -> Size? {
   sensors.open_page(@readings(ms + 1), @timing, ms + 1)
 }
 
+// For how many milliseconds no page has been open, up to and including this one.
+pub spec fn Session.closed_for(self, ms: Int) -> Int {
+  claim result >= 0
+  decreases max(ms + 1, 0)
+
+  if ms < 0 or @page_at(ms) is not none { 0 } else { @closed_for(ms - 1) + 1 }
+}
+
+// The page that the story is on. It's the open one, or else the last, while its place is kept.
+pub spec fn Session.story_page(self, ms: Int) -> Size? {
+  claim if @page_at(ms) is not none { result == @page_at(ms) }
+  decreases max(ms + 1, 0)
+
+  if 0 <= ms and 0 < @closed_for(ms) <= @timing.keep_ms {
+    @story_page(ms - 1)
+  } else {
+    @page_at(ms)
+  }
+}
+
+// Whether this is the first frame after a page has been dropped.
+pub spec fn Session.is_drop(self, frame: Int) -> Bool {
+  frame > 0 and @page_at(@ms_of(frame)) is none and @page_at(@ms_of(frame - 1)) is not none
+}
+
 pub spec fn Session.touch_at(self, ms: Int) -> Spot? { inputs.touch_after(@events_by(ms), ms) }
 
 // The touches of the first `count` milliseconds whose pages weren't open.
@@ -94,15 +119,16 @@ pub spec fn Session.word_end(self, touch: Interruption) -> Int {
 
 pub spec fn Session.pause_frames(self) -> Int { (@pause_ms * @rate + 999) / 1000 }
 
-// Whether the story has to wait, for a touched word or its pause.
+// Whether the story has to wait, for its page to come back or for a touched word or its pause.
 pub spec fn Session.is_held(self, frame: Int) -> Bool {
+  if @page_at(@ms_of(frame)) is none { return true }
   @interruption(frame) is some(touch) and frame < @word_end(touch) + @pause_frames()
 }
 
 // Where the story has got to after some frames of output.
 pub spec fn Session.bookmark(self, frames: Int) -> Bookmark {
   claim if frames > 0 {
-    result.page == @page_at(@ms_of(frames - 1))
+    result.page == @story_page(@ms_of(frames - 1))
       and result.language == @language_at(@ms_of(frames - 1))
   }
 
@@ -119,15 +145,19 @@ pub spec fn Session.bookmark(self, frames: Int) -> Bookmark {
 // Where the story is as a frame begins, once the child has had her say.
 pub spec fn Session.place_at(self, frame: Int) -> Bookmark { @react(@bookmark(frame), frame) }
 
-// The sensors and the switch act first, and then a touch.
+// The sensors and the switch act first, and then a touch. A touch or a drop may cut a word.
 pub spec fn Session.react(self, bookmark: Bookmark, frame: Int) -> Bookmark {
   steered = @steer(bookmark, @ms_of(frame))
-  if @counted_touch(frame) is none { steered } else { steered.back_up(@pages) }
+  if @counted_touch(frame) is not none or @is_drop(frame) {
+    steered.back_up(@pages)
+  } else {
+    steered
+  }
 }
 
 // Another page starts from its top, and another language from the start of the same sentence.
 pub spec fn Session.steer(self, bookmark: Bookmark, ms: Int) -> Bookmark {
-  page = @page_at(ms)
+  page = @story_page(ms)
   language = @language_at(ms)
   if page != bookmark.page {
     return Bookmark { page, language, sentence: 0, frames_played: 0 }
@@ -207,8 +237,10 @@ pub spec fn Session.says_touched(self, frame: Int, place: Place, offset: Int) ->
     and offset == word_at(@pages, touch.spot).start + frame - touch.start
 }
 
-// Whether the book has nothing left to play. So it isn't idle in a pause that the story follows.
+// Whether the book has nothing left to play. So it isn't idle in a pause that the story follows,
+// but it is while it only keeps a place.
 pub spec fn Session.is_idle(self, frame: Int) -> Bool {
+  if @page_at(@ms_of(frame)) is none { return true }
   @place_at(frame).is_finished(@pages) and not @is_saying_word(frame)
 }
 

@@ -106,6 +106,7 @@ spec fn has_polled(device: Device, session: Session, count: Int) -> Bool {
     and device.pause_frames == session.pause_frames()
     and device.debouncer.timing == session.timing
     and device.debouncer.readings == session.readings(count)
+    and device.debouncer.closed_ms == min(session.closed_for(count - 1), session.timing.keep_ms + 1)
 }
 
 // The device has played the frames before this one.
@@ -206,16 +207,20 @@ fn poll(
   proved require board.levels.size == tables.pages.size
     and board.events == session.events_by(now_ms)
   proved require session.ms_of(frame) == now_ms
-    and (frame == 0 or session.ms_of(frame - 1) != now_ms)
+    and (frame == 0 or session.ms_of(frame - 1) == now_ms - 1)
   proved require has_polled(device, session, now_ms) and has_reached(device, session, frame)
   proved require ignored == session.ignored(now_ms)
   claim has_polled(device, session, now_ms + 1) and is_ready_for(device, session, frame)
   claim ignored == session.ignored(now_ms + 1) and result == session.reading_at(now_ms)
 
   reading = board.reading(now_ms)
+  proof backs_up_with_its_bookmark(device.narrator)
   device.poll(tables, reading, board.language)
   prove device.debouncer.readings == session.readings(now_ms + 1)
-  prove bookmark_of(device.narrator) == session.steer(session.bookmark(frame), now_ms)
+  prove device.narrator.page == session.story_page(now_ms)
+  spec steered = session.steer(session.bookmark(frame), now_ms)
+  prove bookmark_of(device.narrator)
+    == if session.is_drop(frame) { steered.back_up(session.pages) } else { steered }
   proof backs_up_with_its_bookmark(device.narrator)
 
   if board.touched(now_ms) is some(spot) and not device.touch(tables, spot) {
@@ -239,6 +244,7 @@ fn play_until(
   proved require device.narrator.pages == tables.pages and session.pages == tables.pages
   proved require is_one_millisecond(session, start, next_poll)
   proved require is_ready_for(device, session, start)
+  proved require device.debouncer.page == session.page_at(session.ms_of(start))
   proved require are_in_step(tables.pages, passages) and is_heard_in(session, passages, start)
   claim device.narrator.pages == tables.pages and identical(device.debouncer, old device.debouncer)
   claim device.pause_frames == old device.pause_frames and has_reached(device, session, next_poll)
@@ -281,6 +287,7 @@ fn play_from(
   proved require device.narrator.pages == tables.pages and session.pages == tables.pages
   proved require is_one_millisecond(session, start, next_poll)
     and is_ready_for(device, session, start)
+  proved require device.debouncer.page == session.page_at(session.ms_of(start))
   claim device.narrator.pages == tables.pages and identical(device.debouncer, old device.debouncer)
   claim device.pause_frames == old device.pause_frames
 

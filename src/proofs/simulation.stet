@@ -13,7 +13,7 @@ proof fn in_millisecond(session: Session, ms: Int, start: Int, end: Int) {
   require 0 <= ms and (start - 1) * 1000 < ms * session.rate <= start * 1000
   require (end - 1) * 1000 < (ms + 1) * session.rate <= end * 1000
   claim start < end and every frame in start..end { session.ms_of(frame) == ms }
-  claim start == 0 or session.ms_of(start - 1) != ms
+  claim start == 0 or session.ms_of(start - 1) == ms - 1
 }
 
 // Within a millisecond, a sentence that's playing carries on.
@@ -35,6 +35,7 @@ proof fn keeps_playing(session: Session, start: Int, end: Int, place: Place, off
 proof fn stays_put(session: Session, start: Int, end: Int) {
   require is_one_millisecond(session, start, end)
   require session.place_at(start).is_finished(session.pages)
+    or session.page_at(session.ms_of(start)) is none
     or session.interruption(start) is some(touch)
       and end <= session.word_end(touch) + session.pause_frames()
   claim every frame in start..end {
