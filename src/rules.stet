@@ -79,8 +79,8 @@ pub proof fn a_switch_resumes_at_the_match(
   interruption_lasts(session, last, frame)
 }
 
-// A page that opens at frame `start` and is left alone is read once, in order and with no gaps. So
-// what's heard depends only on the time since then.
+// A page that opens afresh at frame `start` and is left alone is read once from its top, in order
+// and with no gaps. So what's heard depends only on the time since then.
 pub proof fn an_open_page_is_read_once(session: Session, top: Place, start: Int, frame: Int) {
   require is_left_alone(session, top, start, frame)
 
@@ -94,18 +94,29 @@ pub proof fn an_open_page_is_read_once(session: Session, top: Place, start: Int,
   keeps_time(session, top, start, frame)
 }
 
-// The page opened at frame `start`, and by `frame` it hasn't changed or been touched, and nor has
-// the language changed.
+// The page opened afresh at frame `start`, and by `frame` it hasn't changed or been touched, and
+// nor has the language changed.
 spec fn is_left_alone(session: Session, top: Place, start: Int, frame: Int) -> Bool {
-  opens(session, top.page, start)
+  opens_afresh(session, top.page, start)
     and stays_on(session, top, start, frame)
     and is_untouched(session, start, frame)
 }
 
-spec fn opens(session: Session, page: Size, frame: Int) -> Bool {
+// The page opens, and she isn't coming straight back to it.
+spec fn opens_afresh(session: Session, page: Size, frame: Int) -> Bool {
   page < session.pages.size
     and session.page_at(session.ms_of(frame)) == page
-    and (frame == 0 or session.page_at(session.ms_of(frame - 1)) != page)
+    and (frame == 0 or not has_her_place(session, page, session.ms_of(frame - 1)))
+}
+
+// The page is open, or it was the last to be and would be in time if it settled in the next poll.
+spec fn has_her_place(session: Session, page: Size, ms: Int) -> Bool {
+  claim result == (session.story_page(ms) == page) by { looks_back(session, ms) }
+
+  any last in ms - session.timing.keep_ms..=ms {
+    session.page_at(last) == page
+      and every since in last + 1..=ms { session.page_at(since) is none }
+  }
 }
 
 // The page and the switch stay as they are for this place.
@@ -181,8 +192,9 @@ pub proof fn touches_cost_no_story(
   interruption_lasts(session, last, frame)
 }
 
-// A page is read from its very top, even if touches hold it up and the language is switched before
-// any of it is heard. `start` is the frame at which it opened, or that of such a switch.
+// A page that opens afresh is read from its very top, even if touches hold it up and the language
+// is switched before any of it is heard. `start` is the frame at which it opened, or that of such a
+// switch.
 pub proof fn touches_cost_no_beginning(
   session: Session,
   top: Place,
@@ -190,7 +202,9 @@ pub proof fn touches_cost_no_beginning(
   start: Int,
   frame: Int,
 ) {
-  require top.sentence == 0 and has_place(session.pages, top) and opens(session, top.page, opened)
+  require top.sentence == 0
+    and has_place(session.pages, top)
+    and opens_afresh(session, top.page, opened)
   require 0 <= opened <= start
     and every since in opened..start { session.page_at(session.ms_of(since)) == top.page }
   require start == opened or session.language_at(session.ms_of(start - 1)) != top.language

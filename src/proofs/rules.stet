@@ -1,6 +1,19 @@
 // The inductions behind rules.stet.
 part of rules
 
+// The story is on the last page that was open, unless that was too long ago.
+proof fn looks_back(session: Session, ms: Int) {
+  spec last = ms - session.closed_for(ms)
+  claim every since in last + 1..=ms { session.page_at(since) is none }
+  claim last < 0 or session.page_at(last) is not none
+  claim session.story_page(ms)
+    == if ms - last <= session.timing.keep_ms { session.page_at(last) } else { none }
+
+  decreases max(ms + 1, 0)
+
+  if ms >= 0 { looks_back(session, ms - 1) }
+}
+
 // A touch that's in force was so at any frame since it counted.
 proof fn interruption_lasts(session: Session, earlier: Int, frame: Int) {
   require earlier <= frame
