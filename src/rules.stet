@@ -162,10 +162,18 @@ pub proof fn a_touched_word_is_said(session: Session, spot: Spot, start: Int, fr
   touch_stays_in_force(session, spot, start, frame)
 }
 
-// The next three say that touches cost the child none of the story, whichever words she touches and
-// whenever. While the page and the switch stay as they are, each frame of the story is followed by
-// the next, or by the start of its word if a touch cut that word. Nothing follows the page's last.
-pub proof fn touches_cost_no_story(
+// A touched word that a drop cuts off doesn't come back with its page.
+pub proof fn a_drop_ends_a_touched_word(session: Session, dropped: Int, frame: Int) {
+  require dropped <= frame and session.page_at(session.ms_of(dropped)) is none
+  require is_untouched(session, dropped, frame)
+  claim not session.is_saying_word(frame)
+}
+
+// The next three say that neither touches nor coming straight back cost the child any of the story,
+// however often she does them. While her place is kept and the switch stays as it is, each frame of
+// the story is followed by the next, or by the start of its word if a touch or a drop cut that
+// word. Nothing follows the page's last.
+pub proof fn no_story_is_skipped(
   session: Session,
   last: Int,
   place: Place,
@@ -173,12 +181,13 @@ pub proof fn touches_cost_no_story(
   frame: Int,
 ) {
   require last < frame and has_place(session.pages, place) and session.narrates(last, place, offset)
-  require stays_on(session, place, last, frame) and is_story_quiet(session, last + 1, frame)
+  require stays_near(session, place, last, frame) and is_story_quiet(session, last + 1, frame)
 
   spec recording = recording_at(session.pages, place)
-  spec is_touched = not is_untouched(session, last + 1, frame)
+  spec is_stopped =
+    not is_untouched(session, last + 1, frame) or not stays_open(session, place.page, last, frame)
   spec cut = recording.words.first_where(word => word.start <= offset and offset + 1 < word.end)
-  claim if is_touched and cut is some(word) {
+  claim if is_stopped and cut is some(word) {
     is_due(session, place, word.start, last + 1, frame)
   } else if offset + 1 < recording.frames {
     is_due(session, place, offset + 1, last + 1, frame)
@@ -188,14 +197,15 @@ pub proof fn touches_cost_no_story(
     not session.is_telling_story(frame)
   }
 
+  open_until_dropped(session, place, last, frame)
   waits_in_place(session, place, last + 1, frame)
   interruption_lasts(session, last, frame)
 }
 
-// A page that opens afresh is read from its very top, even if touches hold it up and the language
-// is switched before any of it is heard. `start` is the frame at which it opened, or that of such a
-// switch.
-pub proof fn touches_cost_no_beginning(
+// A page that opens afresh is read from its very top, even if touches or drops hold it up and the
+// language is switched before any of it is heard. `start` is the frame at which it opened, or that
+// of such a switch.
+pub proof fn no_beginning_is_skipped(
   session: Session,
   top: Place,
   opened: Int,
@@ -206,9 +216,9 @@ pub proof fn touches_cost_no_beginning(
     and has_place(session.pages, top)
     and opens_afresh(session, top.page, opened)
   require 0 <= opened <= start
-    and every since in opened..start { session.page_at(session.ms_of(since)) == top.page }
+    and every since in opened..start { has_her_place(session, top.page, session.ms_of(since)) }
   require start == opened or session.language_at(session.ms_of(start - 1)) != top.language
-  require stays_on(session, top, start, frame) and is_story_quiet(session, opened, frame)
+  require stays_near(session, top, start, frame) and is_story_quiet(session, opened, frame)
   claim is_due(session, top, 0, start, frame)
 
   if opened < start { waiting_keeps_the_sentence(session, top, opened, start) }
@@ -218,9 +228,9 @@ pub proof fn touches_cost_no_beginning(
 }
 
 // A switch at frame `switched` goes to the match of the last sentence that the story was in,
-// whatever has been touched since. It ends any word or pause, so only a new touch can delay that
-// sentence.
-pub proof fn touches_cost_no_match(
+// whatever has been touched since, and even if her place is only being kept. It ends any word or
+// pause, so on an open page only a new touch can delay that sentence.
+pub proof fn no_match_is_skipped(
   session: Session,
   last: Int,
   place: Place,
@@ -231,12 +241,13 @@ pub proof fn touches_cost_no_match(
   require 0 <= last < switched
     and has_place(session.pages, place)
     and session.narrates(last, place, offset)
-  require every since in last..switched { session.page_at(session.ms_of(since)) == place.page }
+  require every since in last..switched { has_her_place(session, place.page, session.ms_of(since)) }
 
   spec matching = Place { ..place, language: session.language_at(session.ms_of(switched)) }
 
   require matching.language != session.language_at(session.ms_of(switched - 1))
-  require stays_on(session, matching, switched, frame) and is_story_quiet(session, last + 1, frame)
+  require stays_near(session, matching, switched, frame)
+    and is_story_quiet(session, last + 1, frame)
 
   claim is_due(session, matching, 0, switched, frame)
 
@@ -245,18 +256,34 @@ pub proof fn touches_cost_no_match(
   interruption_lasts(session, switched, frame)
 }
 
+// The switch stays as it is for this place, and whenever its page is dropped there's still time to
+// come straight back.
+spec fn stays_near(session: Session, place: Place, start: Int, frame: Int) -> Bool {
+  0 <= start <= frame and every since in start..=frame {
+    has_her_place(session, place.page, session.ms_of(since))
+      and session.language_at(session.ms_of(since)) == place.language
+  }
+}
+
+spec fn stays_open(session: Session, page: Size, start: Int, frame: Int) -> Bool {
+  every since in start..=frame { session.page_at(session.ms_of(since)) == page }
+}
+
 // None of the story is heard from `start` until `end`, though touched words may be.
 spec fn is_story_quiet(session: Session, start: Int, end: Int) -> Bool {
   every frame in start..end { not session.is_telling_story(frame) }
 }
 
-// The run isn't over, and this frame of the story is heard at `frame`. It can only be put off by a
-// touch that has counted since `start`, and for no longer than that touch's word and pause.
+// If its page is open, the run isn't over, and this frame of the story is heard at `frame`. It can
+// only be put off by a touch that has counted since `start` and since any drop, and for no longer
+// than that touch's word and pause.
 spec fn is_due(session: Session, place: Place, offset: Int, start: Int, frame: Int) -> Bool {
+  if session.page_at(session.ms_of(frame)) is none { return session.is_silent(frame) }
   if session.is_over(frame) { return false }
   if session.is_telling_story(frame) { return session.narrates(frame, place, offset) }
   any since in start..=frame {
     session.counted_touch(since) is some(spot)
+      and stays_open(session, place.page, since, frame)
       and frame < session.word_end(Interruption { spot, start: since }) + session.pause_frames()
   }
 }

@@ -98,7 +98,7 @@ pub spec fn Session.interruption(self, frame: Int) -> Interruption? {
   claim if result is some(touch) {
     0 <= touch.start <= frame
       and @counted_touch(touch.start) == touch.spot
-      and @page_at(@ms_of(frame)) == touch.spot.place.page
+      and every since in touch.start..=frame { @page_at(@ms_of(since)) == touch.spot.place.page }
   }
 
   decreases max(frame + 1, 0)

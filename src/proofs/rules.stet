@@ -40,13 +40,27 @@ proof fn touch_stays_in_force(session: Session, spot: Spot, start: Int, frame: I
   if frame > start { touch_stays_in_force(session, spot, start, frame - 1) }
 }
 
-// However many touches come while the story waits, they only send it back once.
+spec fn is_never_dropped(session: Session, start: Int, frame: Int) -> Bool {
+  every since in start..=frame { not session.is_drop(since) }
+}
+
+// While her place is kept, only a drop ends its page's being open.
+proof fn open_until_dropped(session: Session, place: Place, start: Int, frame: Int) {
+  require stays_near(session, place, start, frame)
+  require session.page_at(session.ms_of(start)) == place.page
+  claim stays_open(session, place.page, start, frame) == is_never_dropped(session, start + 1, frame)
+  decreases frame - start
+
+  if frame > start { open_until_dropped(session, place, start, frame - 1) }
+}
+
+// However many touches and drops come while the story waits, they only send it back once.
 proof fn waits_in_place(session: Session, place: Place, start: Int, frame: Int) {
-  require stays_on(session, place, start, frame) and is_story_quiet(session, start, frame)
+  require stays_near(session, place, start, frame) and is_story_quiet(session, start, frame)
 
   spec first = session.steer(session.bookmark(start), session.ms_of(start))
-  claim session.place_at(frame)
-    == if is_untouched(session, start, frame) { first } else { first.back_up(session.pages) }
+  spec is_uncut = is_untouched(session, start, frame) and is_never_dropped(session, start, frame)
+  claim session.place_at(frame) == if is_uncut { first } else { first.back_up(session.pages) }
 
   decreases frame - start
 
@@ -55,11 +69,11 @@ proof fn waits_in_place(session: Session, place: Place, start: Int, frame: Int) 
   prove session.bookmark(frame) == session.place_at(frame - 1)
 }
 
-// While a page stays open and its story waits, neither a touch nor a switch changes its sentence.
+// While her place is kept and the story waits, no touch, drop or switch changes its sentence.
 proof fn waiting_keeps_the_sentence(session: Session, place: Place, last: Int, frame: Int) {
   require 0 <= last < frame and session.bookmark(last + 1).sentence == place.sentence
   require is_story_quiet(session, last + 1, frame)
-  require every since in last..frame { session.page_at(session.ms_of(since)) == place.page }
+  require every since in last..frame { has_her_place(session, place.page, session.ms_of(since)) }
   claim session.bookmark(frame).sentence == place.sentence
   decreases frame - last
 
