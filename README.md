@@ -41,7 +41,12 @@ Each line is a time in milliseconds and an action, in order of time. The book st
 | `3000 touch 1 2 4 Yoruba` | On page 1, in sentence 2, the fourth Yoruba word is touched. These are the timeline's numbers, and the book has to have that word. |
 | `5000 close` | Every sensor goes off. This can `flicker` too. |
 
-The sensors show a page when its own is the only one on. Once they've shown it for 400 ms without a break (`--settle MS`), it's read from the top. Once they haven't shown it at all for 50 ms (`--release MS`), it goes quiet. Each wait can be from 4 to 65,535 ms, since a shorter one couldn't hide a flicker.
+The sensors show a page when its own is the only one on. Once they've shown it for 400 ms without a break (`--settle MS`), it's read from the top, unless she has come straight back to it. Once they haven't shown it at all for 50 ms (`--release MS`), it's dropped and goes quiet. Each wait can be from 4 to 65,535 ms, since a shorter one couldn't hide a flicker.
+
+### Coming straight back
+If a page settles again at most 3,000 ms (`--keep MS`, from 0 to 65,535) after the millisecond in which it was dropped, and no other page has settled in between, the story carries on where it stopped, or from the start of a word that was cut. If the page had ended, nothing more is read. A page that's just a picture counts as another page, and each drop starts the count afresh. With `--keep 0`, every page is read from its top.
+
+A switch while she's away moves her place to the start of the matching sentence, as it would on an open page, even one that had ended. A run doesn't wait for a page that might come back.
 
 ### Touching a word
 A touch counts if its page is open: it has settled and hasn't been dropped since, even if it's flickering, in its release time or read to its end. The sensors and the switch act first in each millisecond, and then its last touch. Any other touch in that millisecond isn't seen.
@@ -51,7 +56,7 @@ Whatever is playing stops, and the word is said and lit in the language that the
 During the word or the pause:
 - Another touch that counts starts its word at once, and the story keeps its place.
 - A switch ends it, and goes to the match of the story's own sentence.
-- If the page is dropped or another settles, the word is cut off, and the pause and the place are forgotten.
+- If the page is dropped or another settles, the word is cut off and the pause ends. Neither comes back, but the story's own place is kept if she comes straight back.
 
 A touch on a page that isn't open changes nothing, and the run still succeeds. Standard error gets a line before the memory report, such as `Ignored the touch at 598 ms, as page 2 wasn't open.`
 
@@ -70,16 +75,16 @@ The frames are exact positions in the sound, and `off_frame` is the first dark o
 The exit code is 1 for a mistake in the book or the script, 2 for a wrong option or a file that can't be read, and 3 if the output can't be written.
 
 ## What's proved
-These hold for every book, script, pause and pair of waits, however large the book or long the run. They start from the book and the script as they were read.
+These hold for every book, script, pause, keep time and pair of waits, however large the book or long the run. They start from the book and the script as they were read.
 
 **What the child hears** (src/rules.stet)
 - A page, or a touched word on it, is only heard if the sensors showed it for the whole settling time without a break, and since then it has never been gone for the release time and no other page has settled. Having settled on an earlier visit isn't enough.
 - While the sensors swing in a flicker, no page opens, and neither of the two pages is dropped. That leaves out the first swing if the sensors weren't showing the old page just before it, as when one flicker cuts into another. A swing can also add its 3 ms to steady readings that follow it.
 - What's heard is in the language that the switch is set to in that millisecond, unless it's a frame of a touched word, at its own time after the touch.
 - After a switch on a page that has been heard and is still open, the next frame is the first of the sentence that matches the last one that the story was in. That's so during a flicker, in the release time, after the page has ended, and during a touched word or its pause. Only a touch that counts in the switch's own millisecond puts that frame off.
-- A page opens as soon as it settles. While it stays open, the language stays the same and no touch counts, it's read once from the top, with nothing skipped or repeated and no gaps.
-- From the first frame of a touch that counts, its word is heard from start to end, and nothing more is heard for the length of the pause. Only another such touch, a switch or the page's going cuts them short.
-- Touches cost none of the story. It starts at the page's top, or after a switch at the matching sentence. While the page and the switch stay as they are, each of its frames is followed by the next, or by the start of its word if a touch cut that word, and nothing follows the last. It only ever waits for a touched word and its pause, and the run doesn't end while any of it is left.
+- A page opens as soon as it settles, and starts at its top unless she has come straight back to that very page. From its top, while it stays open, the language stays the same and no touch counts, it's read once, with nothing skipped or repeated and no gaps.
+- From the first frame of a touch that counts, its word is heard from start to end, and nothing more is heard for the length of the pause. Only another such touch, a switch or the page's going cuts them short, and neither comes back after a drop.
+- Neither touches nor coming straight back cost any of the story, however often she does them. It starts at the page's top, or after a switch at the matching sentence, even if she was away when she switched. While her place is kept and the switch stays as it is, each of its frames is followed by the next, or by the start of its word if a touch or a drop cut that word, and nothing follows the last. While its page is open, it only ever waits for a touched word and its pause, and the run doesn't end while any of it is left.
 - Every frame that's played while a word is lit belongs to that word, and no frame of a word is played while it's dark. That goes for touched words too.
 
 **The simulator**
@@ -97,7 +102,7 @@ These hold for every book, script, pause and pair of waits, however large the bo
 - No file is read until the system has said that it isn't the `--sound` file. That's the only file that's saved, and only once the book and the script have been read and the run has succeeded. The timeline is printed after that.
 
 ## What's only tested
-- That the book, the script and the samples are read as they were meant: which page, time, word and sound each line gives, and which mistakes are refused. Whole runs on small generated books are compared with a plain model, from the text to the output's bytes. Large books and scripts have tests of their own, and an hour's sound is rebuilt from its timeline alone, with touches and without.
+- That the book, the script and the samples are read as they were meant: which page, time, word and sound each line gives, and which mistakes are refused. Whole runs on small generated books are compared with a plain model, from the text to the output's bytes. Large books and scripts have tests of their own, and an hour's sound is rebuilt from its timeline alone, with touches, with drops and with neither.
 - That an ordinary reader of tab-separated files gets back each row, with its word and language as the book spells them.
 - The WAV header and padding, the wording of the timeline's heading, and that a word that's lit without a break gets one row and not several, and a touched word a row of its own.
 - Two lines that hand the sound on: `put` in src/output.stet, whose bytes are only counted, and the call of `io.save_with` in src/main.stet. No proof would see the first change a byte, or the second add one. A test would, unless it only happened for a rare input.
