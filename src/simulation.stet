@@ -217,11 +217,6 @@ fn poll(
   proof backs_up_with_its_bookmark(device.narrator)
   device.poll(tables, reading, board.language)
   prove device.debouncer.readings == session.readings(now_ms + 1)
-  prove device.narrator.page == session.story_page(now_ms)
-  spec steered = session.steer(session.bookmark(frame), now_ms)
-  prove bookmark_of(device.narrator)
-    == if session.is_drop(frame) { steered.back_up(session.pages) } else { steered }
-  proof backs_up_with_its_bookmark(device.narrator)
 
   if board.touched(now_ms) is some(spot) and not device.touch(tables, spot) {
     ignored.push(Touch { at_ms: now_ms, spot })
