@@ -75,39 +75,49 @@ The frames are exact positions in the sound, and `off_frame` is the first dark o
 The exit code is 1 for a mistake in the book or the script, 2 for a wrong option or a file that can't be read, and 3 if the output can't be written.
 
 ## What's proved
-These hold for every book, script, pause, keep time and pair of waits, however large the book or long the run. They start from the book and the script as they were read.
+These hold for every book, script and choice of options, however large the book or long the run. They start from the book and the script as they were read, and end at the bytes that are handed over to be saved or printed. Reading and saving are only tested. A frame is one instant of sound, and a page is open from when it settles until it's dropped or another settles.
 
-**What the child hears** (src/rules.stet)
-- A page, or a touched word on it, is only heard if the sensors showed it for the whole settling time without a break, and since then it has never been gone for the release time and no other page has settled. Having settled on an earlier visit isn't enough.
-- While the sensors swing in a flicker, no page opens, and neither of the two pages is dropped. That leaves out the first swing if the sensors weren't showing the old page just before it, as when one flicker cuts into another. A swing can also add its 3 ms to steady readings that follow it.
-- What's heard is in the language that the switch is set to in that millisecond, unless it's a frame of a touched word, at its own time after the touch.
-- After a switch on a page that has been heard and is still open, the next frame is the first of the sentence that matches the last one that the story was in. That's so during a flicker, in the release time, after the page has ended, and during a touched word or its pause. Only a touch that counts in the switch's own millisecond puts that frame off.
-- A page opens as soon as it settles, and starts at its top unless she has come straight back to that very page. From its top, while it stays open, the language stays the same and no touch counts, it's read once, with nothing skipped or repeated and no gaps.
-- From the first frame of a touch that counts, its word is heard from start to end, and nothing more is heard for the length of the pause. Only another such touch, a switch or the page's going cuts them short, and neither comes back after a drop.
-- Neither touches nor coming straight back cost any of the story, however often she does them. It starts at the page's top, or after a switch at the matching sentence, even if she was away when she switched. While her place is kept and the switch stays as it is, each of its frames is followed by the next, or by the start of its word if a touch or a drop cut that word, and nothing follows the last. While its page is open, it only ever waits for a touched word and its pause, and the run doesn't end while any of it is left.
-- Every frame that's played while a word is lit belongs to that word, and no frame of a word is played while it's dark. That goes for touched words too.
+The first three groups are in src/rules.stet.
+
+**Pages**
+- A page opens as soon as the sensors have shown it for the whole settling time without a break, and is dropped as soon as it has been gone for the release time. A page and its touched words are only heard while it's open.
+- A page starts at its top, unless she has come straight back to that very page.
+- A page that starts at its top is read once, in order and with no gaps, for as long as it stays open and she neither switches nor touches one of its words.
+- While the sensors swing between two pages in a flicker, no page opens and neither of the two is dropped. The exception is the first 3 ms, if the sensors weren't on the old page just before, as when one flicker cuts into another. The last 3 ms can also count toward the wait that follows.
+
+**Languages and lights**
+- Only a touched word is ever heard in the language that the switch isn't set to.
+- A switch goes to the start of the sentence that matches the last one that the story was in, even if the page had ended. It does so at once, unless a touch counts in the same millisecond, or the page has been dropped and has yet to come straight back.
+- A word is lit only while its own sound is playing, and for all of that time. That goes for touched words too.
+
+**Touches and coming straight back**
+- A touch that counts has its word said at once and in full, and then nothing is heard for the length of the pause. Only another such touch, a switch, a drop or another page's opening cuts them short. The word and the pause don't come back after a drop.
+- Touches and coming straight back never skip any of the story, however often she does them. Unless she switches, all that's repeated is a word that was cut, and nothing more is read of a page that has ended.
+- While a page is open, its story only ever waits for a touched word and its pause, and the run doesn't end before the story does.
 
 **The simulator**
-- Each page's sensor, each flicker, the language switch and each touch do just what the script says, at the time that it says (src/inputs.stet).
-- A run plays exactly the frames that a frame-by-frame statement of the rules gives (src/session.stet). It ends just when the script is over, the sensors have settled and the book has nothing left to play, and nothing more would have been heard.
-- A run lists as ignored just the touches that were seen while their pages weren't open, in order. Printing them is only tested.
-- The run itself always ends and never panics. It's only refused as too long if it isn't over before a WAV file's last millisecond.
+- The sensors, flickers, switch and touches do just what the script says, at the time that it says (src/inputs.stet).
+- A run plays exactly what a frame-by-frame statement of the rules gives (src/session.stet).
+- A run ends just when the script is over, the sensors have settled and the book has nothing left to play. Nothing more would have been heard after that.
+- The touches that are listed as ignored are just those whose pages weren't open, in order. Only a millisecond's last touch is considered. Printing the list is only tested.
+- Playing a script always ends, and never crashes. It only gives up if the sound would reach the last millisecond that a WAV file can hold. How much a file can hold is only tested.
 - The packed cue tables give back exactly the positions and timings that they were made from.
-- The firmware's polling, playing and taking a touch never allocate memory.
+- The firmware never allocates memory to poll, to play or to take a touch.
 
 **The files**
-- Between its header and its padding, the sound is the frames that were played, each at its own time, with silence elsewhere. The sound's writer runs once, and gives out no byte beyond those, the header and the padding.
-- A run that succeeds prints the timeline's heading, a row for each stretch of a lit word that the run logged, and nothing else. Each row has that stretch's times, and its word and language, quoted as above.
-- A script that's accepted has an event for each line that was found in it, in order of time, and names only pages and words that the book has. Finding the lines is only tested.
-- No file is read until the system has said that it isn't the `--sound` file. That's the only file that's saved, and only once the book and the script have been read and the run has succeeded. The timeline is printed after that.
+- The sound is the frames that were played, each at its own time, with silence elsewhere. Only the WAV header and padding are added.
+- A run that succeeds prints the timeline's heading and rows to standard output, and nothing else. The rows cover just the times that words were lit, and give each word and language, quoted as above.
+- A script that's accepted is in order of time, and names only pages and words that the book has. Every line that's found in it becomes an event. Finding the lines is only tested.
+- No file is read until the system has said that it isn't the `--sound` file.
+- Only the `--sound` file is saved, and only once the book and the script have been read and played. The timeline is printed after that.
 
 ## What's only tested
 - That the book, the script and the samples are read as they were meant: which page, time, word and sound each line gives, and which mistakes are refused. Whole runs on small generated books are compared with a plain model, from the text to the output's bytes. Large books and scripts have tests of their own, and an hour's sound is rebuilt from its timeline alone, with touches, with drops and with neither.
 - That an ordinary reader of tab-separated files gets back each row, with its word and language as the book spells them.
 - The WAV header and padding, the wording of the timeline's heading, and that a word that's lit without a break gets one row and not several, and a touched word a row of its own.
 - Two lines that hand the sound on: `put` in src/output.stet, whose bytes are only counted, and the call of `io.save_with` in src/main.stet. No proof would see the first change a byte, or the second add one. A test would, unless it only happened for a rare input.
-- That the bytes reach the disk and standard output, that a link to an input is recognized, that the timeline isn't sent into an input or the sound's file, and that a crash or a failing disk leaves the old sound file or the new one.
+- That the bytes reach the disk and standard output, that a link to an input is recognized, that the timeline isn't sent into an input or the sound's file, and that a crash or a failing disk leaves the old sound file or the new one. A run that's killed while saving can leave a hidden, unfinished copy beside it.
 - The options, their defaults, the messages and the exit codes.
 - The sizes of the cue tables and the working memory.
 
-In reading the inputs, building the cue tables and writing the outputs, indexes and sums that aren't proved safe are checked at run time.
+Reading the inputs, building the cue tables and writing the outputs aren't proved never to crash. A bad index or an overflow there would stop the run, and not go unnoticed.
