@@ -34,3 +34,36 @@ Each starts from the demo, after `python3 demo/make_samples.py`.
 - **Should README.md say what its half second is for?** The test of an hour's book is in 8 kHz mono. In 44.1 kHz stereo, with 950 MB of samples, it took 2.2 s.
 
 I tried three other named gaps, and think them harmless. Two flickers that overlap can get a page read at `--settle 4`. A switch in the release time makes a finished page say part of a word. A run that would end in a WAV file's last millisecond is refused.
+
+## 2027-01-08, second review, at 7ebe075
+I found two more small bugs, both with links and both unlikely, and none in what's heard or lit. The code hasn't changed since the review above, so its bugs and questions still stand.
+
+### What I tried
+- 1,500 random books and scripts, each compared with a changed run and not with a model. `--keep 0` gave the same sound and timeline as the program from before that ticket (c82d060). Taking out the ignored touches changed nothing but the closing silence, and each of 14,161 rows held its own word's sound. Starting 300 of them 65 s later only put silence in front.
+- The exit codes and timelines of the owner's 25 cases. All match, but for old case 13, which the ticket replaces.
+- WAV files with recorders' extra chunks, missing padding, odd chunk orders and unfinished headers. Odd, long and non-UTF-8 file names, and one book inside another.
+- `--sound` as a pipe, a device, a folder or a dangling link. Slow and non-blocking pipes, a deleted working folder, and links that are made during a run.
+- A book with 4.5 GB of samples, played from beyond its first 4 GiB (7 s). Books of 100,000 pages, 200,000 words in a sentence or 20,000 samples, and a million switches (each within about 2 s).
+
+### Bugs, worst first
+Each starts from the demo, after `python3 demo/make_samples.py`.
+
+1. **An input is overwritten if the `--sound` name becomes a link to it during the run.**
+   - Input, with no story.wav there yet:
+
+         mkfifo late
+         ./talking-book demo late --sound story.wav &
+         sleep 1
+         ln -s demo/samples/en-1-1.wav story.wav
+         cat demo/turns.txt > late
+
+   - Right: a refusal with exit 2, as when the link is made first. NOTES.md's rule 7 says that a run never damages the files that it reads.
+   - Seen: exit 0 with no warning, and the recording en-1-1.wav is replaced by the run's sound. It needs no pipe: the script `0 turn 1`, `268000000 close` was itself replaced, by a link made half a second into its run. An ordinary run is over too quickly for this to be likely.
+2. **A sample inside the book's folder is refused if its link goes out of the folder and back in.**
+   - Input: `mv demo/samples/en-1-1.wav demo/take.wav`, then `ln -s ../../demo/take.wav demo/samples/en-1-1.wav`, and play the demo.
+   - Right: the book plays. NOTES.md only asks that a sample be inside the folder, and allows a symbolic link. Links to `../take.wav` and to its full path both work.
+   - Seen: exit 2, with `access is denied` and advice to change package.stet. It's like bug 3 above, but here book.txt has an ordinary name, and the message and exit code differ.
+
+### For the owner to decide
+- **Should a worn sensor be able to silence a page with no warning?** NOTES.md names this gap. Take `0 turn 1`, with sensor 1 going off for 1 ms in every 300 until the book is shut a minute later. Nothing is read, and the run succeeds with an empty timeline. If the blips start at 2400, after a 60 ms thumb at 2100, the story stops partway through a word and never carries on. The same blips wouldn't have stopped a page that was open.
+- **Should a WAV file with an unfinished header be played to its end?** A program that writes to a pipe can't go back to fill in the sizes. With both of en-1-1.wav's set to `0xffffffff`, the whole recording is refused as "cut short", though Python's `wave` reads all of it. With sizes that stop at 20,000 of its 24,800 bytes, as a recorder that crashed might leave them, the rest is dropped with no warning. That's only noticed if a word's times reach into it.
