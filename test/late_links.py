@@ -7,6 +7,8 @@ import tempfile
 import wave
 
 TOP = os.getcwd()
+SOUND = "out/story.wav"
+TIMELINE_LOST = b"talking-book: the timeline would be lost, as it goes to the --sound file\n"
 OVERWRITE = b"talking-book: --sound would overwrite out/story.wav, which is an input\n"
 
 
@@ -28,7 +30,7 @@ def play(change):
     )
     os.mkfifo("turns")
 
-    command = [os.environ["PROGRAM"], "story", "turns", "--sound", "out/story.wav"]
+    command = [os.environ["PROGRAM"], "story", "turns", "--sound", SOUND]
     with open("timeline", "wb") as timeline:
         run = subprocess.Popen(command, stdout=timeline, stderr=subprocess.PIPE)
 
@@ -41,5 +43,46 @@ def play(change):
     return run.returncode, messages, contents() == before
 
 
-outcome = play(lambda: os.symlink("../story/a.wav", "out/story.wav"))
-assert outcome == (2, OVERWRITE, True), outcome
+def link(name):
+    os.symlink(f"../{name}", SOUND)
+
+
+def hard_link(name):
+    os.link(name, SOUND)
+
+
+def move(name):
+    os.rename(name, SOUND)
+
+
+def move_and_link(name):
+    os.rename(name, "moved")
+    link("moved")
+
+
+def save_again_and_link(name):
+    """Replaces the file with a new one, as most editors do."""
+    pathlib.Path("draft").write_text("a better take")
+    os.rename("draft", name)
+    link(name)
+
+
+def link_through_folder(name):
+    os.mkdir("elsewhere")
+    os.symlink(f"../{name}", "elsewhere/story.wav")
+    os.rmdir("out")
+    os.symlink("elsewhere", "out")
+
+
+for change in link, hard_link, move, move_and_link, save_again_and_link, link_through_folder:
+    for name in "story/book.txt", "story/a.wav", "story/b.wav", "turns":
+        outcome = play(lambda: change(name))
+        assert outcome == (2, OVERWRITE, True), (change, name, outcome)
+
+    # A file that the run doesn't use is replaced, as ever.
+    assert play(lambda: change("story/spare.wav"))[0] == 0, change
+    assert pathlib.Path(SOUND).stat().st_size > 399 * 16, change
+
+for change in link, hard_link, move, move_and_link, link_through_folder:
+    outcome = play(lambda: change("timeline"))
+    assert outcome == (2, TIMELINE_LOST, True), (change, outcome)
