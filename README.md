@@ -61,7 +61,7 @@ During the word or the pause:
 A touch on a page that isn't open changes nothing, and the run still succeeds. Standard error gets a line before the memory report, such as `Ignored the touch at 598 ms, as page 2 wasn't open.`
 
 ## What comes out
-The sound goes to the `--sound` file. **Any file of that name is replaced without asking,** even a spare recording in the book's folder. It's only spared if the run reads it or prints to it, and then the run is refused.
+The sound goes to the `--sound` file. **Any file of that name is replaced without asking,** even a spare recording in the book's folder. It's only spared if the run reads it or prints to it, and then the run is refused. That's checked again just before saving begins, so it covers a link that's made, or an input that's moved there, while the run is going. A link that's made in the instant after that check isn't noticed, and nor is an input that's moved to that name during the save.
 
 The timeline goes to standard output, with a tab-separated line for each time that a word is lit:
 
@@ -109,6 +109,7 @@ The first three groups are in src/rules.stet.
 - A run that succeeds prints the timeline's heading and rows to standard output, and nothing else. The rows cover just the times that words were lit, and give each word and language, quoted as above.
 - A script that's accepted is in order of time, and names only pages and words that the book has. Every line that's found in it becomes an event. Finding the lines is only tested.
 - No file is read until the system has said that it isn't the `--sound` file.
+- Once the script has been played, and before anything is saved, the system is asked again that the `--sound` file is none of the files on the run's list of inputs. That the list has every input, and still knows one that has moved, is only tested.
 - Only the `--sound` file is saved, and only once the book and the script have been read and played. The timeline is printed after that.
 
 ## What's only tested

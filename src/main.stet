@@ -46,6 +46,9 @@ Options is cli.Cli {
 // Each case holds the message for the user.
 type Failure = mistake(Text) | bad_path(Text) | write_failed(Text)
 
+// A file that the run has read. If it's moved, `stat` still says which file it is.
+type Input { path: Path, stat: io.Stat? }
+
 fn mistake_in(file: Str, mistake: Mistake) -> Failure {
   :mistake("{file}:{mistake.line_number}: {mistake.message}")
 }
@@ -58,9 +61,13 @@ fn is_standard_output(path: Path) -> Bool {
   (io.stat(path)?.kind == :file and io.is_same_file(path, "/dev/stdout")) catch _ { false }
 }
 
+fn overwrite_refusal(options: Options) -> Failure {
+  :bad_path("--sound would overwrite {options.sound.text()}, which is an input")
+}
+
 // Every input is read here, so none of them can be a file that the run writes to.
-fn read_input(path: Path, options: Options) -> List<u8> fails Failure {
-  claim never uses files except [io.is_same_file, is_standard_output, io.read]
+fn read_input(path: Path, options: Options, edit inputs: List<Input>) -> List<u8> fails Failure {
+  claim never uses files except [io.is_same_file, is_standard_output, io.stat, io.read]
   claim before io.read(input, _) { io.is_same_file(input, options.sound.path()) returned false }
   claim before io.read(input, _) { is_standard_output(input) returned false }
 
@@ -69,30 +76,29 @@ fn read_input(path: Path, options: Options) -> List<u8> fails Failure {
   }
 
   {
-    if io.is_same_file(path, options.sound.path()) {
-      fail Failure.bad_path("--sound would overwrite {options.sound.text()}, which is an input")
-    }
-
+    if io.is_same_file(path, options.sound.path()) { fail overwrite_refusal(options) }
+    inputs.push(Input { path, stat: io.stat(path) })
     io.read(path)
   } catch io.Error(e) {
     fail :bad_path("{e.unquoted()}")
   }
 }
 
-fn read_text(path: Path, name: Str, options: Options) -> Text fails Failure {
-  read_input(path, options).into_text() else fail :mistake("{name} isn't UTF-8 text")
+fn read_text(path: Path, name: Str, options: Options, edit inputs: List<Input>) -> Text
+    fails Failure {
+  read_input(path, options, edit inputs).into_text() else fail :mistake("{name} isn't UTF-8 text")
 }
 
-fn read_book(options: Options) -> Book fails Failure {
+fn read_book(options: Options, edit inputs: List<Input>) -> Book fails Failure {
   folder = options.folder.path()
   name = "{options.folder.text().trim_suffix("/")}/book.txt"
-  text = read_text("{folder}/book.txt", name, options)
+  text = read_text("{folder}/book.txt", name, options, edit inputs)
   manuscript.parse(text, sample => {
     path = folder.resolve_inside(sample) catch _ {
       fail Failure.mistake("{name}: {sample} isn't inside the book's folder")
     }
 
-    contents = read_input(path, options)
+    contents = read_input(path, options, edit inputs)
     real_name = io.real_path(path) catch e { fail Failure.bad_path("{e.unquoted()}") }
     manuscript.SampleFile { real_name, contents }
   }) catch Mistake(e) {
@@ -100,10 +106,37 @@ fn read_book(options: Options) -> Book fails Failure {
   }
 }
 
-fn read_script(options: Options, source: Book) -> List<script.Event> fails Failure {
+fn read_script(options: Options, source: Book, edit inputs: List<Input>) -> List<script.Event>
+    fails Failure {
   name = options.script_file.text()
-  text = read_text(options.script_file.path(), name, options)
+  text = read_text(options.script_file.path(), name, options, edit inputs)
   script.parse(text, source) catch e { fail mistake_in(name, e) }
+}
+
+// Refuses a --sound name that leads to one of the run's other files.
+fn check_sound(options: Options, inputs: [Input]) fails Failure {
+  claim never uses files except [is_standard_output, io.stat, io.is_same_file]
+  claim if succeeds { is_standard_output(options.sound.path()) returned false }
+  claim if succeeds {
+    every input in inputs {
+      io.is_same_file(input.path, options.sound.path()) returned false
+    }
+  }
+
+  sound = options.sound.path()
+  if is_standard_output(sound) {
+    fail :bad_path("the timeline would be lost, as it goes to the --sound file")
+  }
+
+  {
+    existing = io.stat(sound)
+    for input in inputs {
+      was_read = existing is some(now) and input.stat is some(then) and now.is_same_file(then)
+      if was_read or io.is_same_file(input.path, sound) { fail overwrite_refusal(options) }
+    }
+  } catch io.Error(e) {
+    fail :bad_path("{e.unquoted()}")
+  }
 }
 
 fn write_outputs(sound: Path, source: Book, performance: Performance) {
@@ -145,34 +178,39 @@ spec fn session_of(options: Options, source: Book, events: [script.Event]) -> Se
 
 fn run(options: Options) fails Failure {
   claim never uses files except [
-    is_standard_output,
+    check_sound,
     read_input,
     Path.resolve_inside,
     io.real_path,
     write_outputs,
   ]
   claim never uses Console except [write_outputs]
-  claim before read_input(_, reading_for) { reading_for == options }
+  claim before read_input(_, reading_for, _) { reading_for == options }
 
   // Nothing is written until both inputs have been read, and then it's just what they call for.
   claim before write_outputs(sound, written, played) {
     sound == options.sound.path()
       and is_standard_output(sound) returned false
-      and read_book(options) returned written
-      and any read_script(given, _) returned listed {
+      and read_book(options, _) returned written
+      and any read_script(given, _, _) returned listed {
         given == options and is_whole_run(session_of(options, written, listed), played)
       }
+  }
+
+  // Reading and playing can take any length of time, so only a check after them will do.
+  claim before write_outputs(_, _, _) {
+    any read_script(_, _, all_read) returned _ {
+      after simulation.run returned _ { check_sound(options, all_read) returned _ }
+    }
   }
 
   claim if succeeds { write_outputs returned _ }
   claim write_outputs.calls.size <= 1
 
-  if is_standard_output(options.sound.path()) {
-    fail :bad_path("the timeline would be lost, as it goes to the --sound file")
-  }
-
-  source = read_book(options)
-  events = read_script(options, source)
+  var inputs = List<Input>()
+  check_sound(options, inputs)
+  source = read_book(options, edit inputs)
+  events = read_script(options, source, edit inputs)
   tables = Tables(source.pages)
   timing = sensors.Timing {
     settle_ms: u16(options.settle),
@@ -184,6 +222,7 @@ fn run(options: Options) fails Failure {
     fail :mistake("the narration lasts longer than a WAV file can")
   }
 
+  check_sound(options, inputs)
   write_outputs(options.sound.path(), source, performance) catch e {
     fail :write_failed("{e.unquoted()}")
   }
