@@ -1,5 +1,5 @@
 #!/usr/bin/env python3
-"""Sends the timeline to each of a run's own files, by each kind of name, and to harmless places."""
+"""Sends the timeline and the messages to each of a run's own files, and to harmless places."""
 import os
 import pathlib
 import pty
@@ -12,9 +12,9 @@ SCRIPT = b"0 turn 1\n"
 OWN_FILES = ["out.wav", "turns.txt", "story/book.txt", "story/a.wav", "story/b.wav"]
 
 
-def play(stdout, script="turns.txt", sound="out.wav", stdin=None):
+def play(stdout, script="turns.txt", sound="out.wav", stdin=None, stderr=None):
     command = [os.environ["PROGRAM"], "story", script, "--sound", sound]
-    return subprocess.run(command, stdin=stdin, stdout=stdout, timeout=60).returncode
+    return subprocess.run(command, stdin=stdin, stdout=stdout, stderr=stderr, timeout=60).returncode
 
 
 def contents():
@@ -43,6 +43,12 @@ for name in OWN_FILES:
         assert contents() == before, (name, target)
     os.remove("soft")
     os.remove("hard")
+
+# Messages that would go into an input aren't printed.
+with open("turns.txt", "ab") as messages:
+    assert play(subprocess.DEVNULL, stderr=messages) == 2
+    assert play(messages, stderr=messages) == 2
+assert contents() == before
 
 # Anywhere else will do, even a device that's also the script or the sound.
 with open("story/timeline.tsv", "wb") as timeline:
