@@ -1,5 +1,6 @@
 #!/usr/bin/env python3
 """Sends the timeline and the messages to each of a run's own files, and to harmless places."""
+import itertools
 import os
 import pathlib
 import pty
@@ -9,7 +10,9 @@ import tempfile
 import wave
 
 SCRIPT = b"0 turn 1\n"
-OWN_FILES = ["out.wav", "turns.txt", "story/book.txt", "story/a.wav", "story/b.wav"]
+BOOK = b"languages a b\npage 1\nsentence\nsample a a.wav\n0 5 Hi\nsample b b.wav\n"
+INPUTS = ["turns.txt", "story/book.txt", "story/a.wav", "story/b.wav"]
+OWN_FILES = ["out.wav"] + INPUTS
 
 
 def play(stdout, script="turns.txt", sound="out.wav", stdin=None, stderr=None):
@@ -26,9 +29,7 @@ for name in "ab":
     with wave.open(f"story/{name}.wav", "wb") as sample:
         sample.setparams((1, 2, 8000, 0, "NONE", ""))
         sample.writeframes(b"hi" * 80)
-pathlib.Path("story/book.txt").write_text(
-    "languages a b\npage 1\nsentence\nsample a a.wav\n0 5 Hi\nsample b b.wav\n"
-)
+pathlib.Path("story/book.txt").write_bytes(BOOK)
 pathlib.Path("turns.txt").write_bytes(SCRIPT)
 pathlib.Path("out.wav").write_text("an earlier run")
 
@@ -44,11 +45,55 @@ for name in OWN_FILES:
     os.remove("soft")
     os.remove("hard")
 
-# Messages that would go into an input aren't printed.
-with open("turns.txt", "ab") as messages:
-    assert play(subprocess.DEVNULL, stderr=messages) == 2
-    assert play(messages, stderr=messages) == 2
+# Nothing at all is printed if standard error is an input, whatever else is wrong with the run.
+edits = [
+    ("turns.txt", SCRIPT),
+    ("turns.txt", b"0 touch 1 1 1 a\n"),
+    ("turns.txt", b"0 turn 9\n"),
+    ("turns.txt", b"\xff"),
+    ("story/book.txt", b"oops\n" + BOOK),
+    ("story/book.txt", BOOK + b"oops\n"),
+    ("story/book.txt", BOOK + b"\xff"),
+    ("story/book.txt", BOOK.replace(b"sample a", b"sample a missing.wav\nsample a")),
+    ("story/a.wav", b"noise"),
+]
+pathlib.Path("timeline").touch()
+for edited, text in edits:
+    original = pathlib.Path(edited).read_bytes()
+    pathlib.Path(edited).write_bytes(text)
+    before = contents()
+    for name, out, sound in itertools.product(INPUTS, OWN_FILES + ["timeline"], OWN_FILES + ["no/x"]):
+        with open(name, "ab") as messages, open(out, "ab") as timeline:
+            assert play(timeline, sound=sound, stderr=messages) == 2, (text, name, out, sound)
+        assert contents() == before and os.path.getsize("timeline") == 0, (text, name, out, sound)
+    pathlib.Path(edited).write_bytes(original)
+
+before = contents()
+for name, make_link in itertools.product(INPUTS, [os.symlink, os.link]):
+    make_link(name, "link")
+    with open("link", "ab") as messages:
+        assert play(subprocess.DEVNULL, stderr=messages) == 2, (name, make_link)
+    assert contents() == before, (name, make_link)
+    os.remove("link")
+
+with open("turns.txt", "rb") as script, open("turns.txt", "ab") as messages:
+    assert play(subprocess.DEVNULL, script="/dev/stdin", stdin=script, stderr=messages) == 2
 assert contents() == before
+
+# The same goes for a book.txt that can only be read once.
+os.rename("story/book.txt", "book.txt")
+os.mkfifo("story/book.txt")
+for name, exit_code in ("story/b.wav", 2), ("log", 0):
+    with open(name, "ab") as messages, subprocess.Popen(["cp", "book.txt", "story/book.txt"]):
+        assert play(subprocess.DEVNULL, sound="/dev/null", stderr=messages) == exit_code, name
+os.rename("book.txt", "story/book.txt")
+assert contents() == before
+
+# A wrong option is reported wherever standard error goes.
+pathlib.Path("other.txt").write_bytes(SCRIPT)
+with open("other.txt", "ab") as messages:
+    assert play(subprocess.DEVNULL, script="other.txt", sound="", stderr=messages) == 2
+assert pathlib.Path("other.txt").read_bytes().startswith(SCRIPT + b"talking-book: --sound")
 
 # Anywhere else will do, even a device that's also the script or the sound.
 with open("story/timeline.tsv", "wb") as timeline:
