@@ -10,7 +10,7 @@
 4. A flicker never stops or restarts the story, but a page that has been left goes quiet.
 5. A page that's left open is read once from its top or its kept place, in order, just as it was recorded, unless a touch counts on it.
 6. The book plays in a small, fixed amount of working memory, however long the story is.
-7. A run never damages the files that it reads, changes no file but the `--sound` file, and never leaves half of that.
+7. A run never changes a file that it reads, whether by its sound, its timeline or its messages. It saves no file but the `--sound` file, and never leaves half a sound under that name.
 8. A reader that follows the usual quoting rule gets one row of nine fields for each time that a word is lit, with the word and its language exactly as the book spells them.
 9. With any waits that are accepted, the swings of a single flicker never get a page read, and never stop one.
 10. Touches never cost the child any of the story. While the page and the switch stay as they are, she hears all of it in order, and it repeats nothing but a word that a touch cut.
@@ -47,4 +47,5 @@
 - A run whose sound wouldn't fit in a WAV file, which holds 4 GiB, is refused. So may one that would end in that file's last millisecond.
 - `--sound` replaces the file that it names, wherever that is, unless the run reads it or prints to it. An input is both the file that was read and whatever has its name when saving begins. If one is deleted during the run, a new `--sound` file that the disk gives the same number is taken for it, and refused.
 - A run is refused if its standard output is the `--sound` file or an input. That can't save a file that the shell's `>` has already emptied.
+- Standard error is compared with every sample that book.txt names, even below a mistake. If book.txt is a pipe, it's only compared with those that the run reaches.
 - Nothing is written if an input has a mistake, and the timeline is only printed once the sound has been saved.

@@ -43,8 +43,8 @@ Options is cli.Cli {
   keep as "--keep MS"
 }
 
-// Each case holds the message for the user.
-type Failure = mistake(Text) | bad_path(Text) | write_failed(Text)
+// A case holds the message for the user, unless printing one would damage an input.
+type Failure = mistake(Text) | bad_path(Text) | write_failed(Text) | messages_go_to_input
 
 // A file that the run has read. If it's moved, `stat` still says which file it is.
 type Input { path: Path, stat: io.Stat? }
@@ -53,12 +53,39 @@ fn mistake_in(file: Str, mistake: Mistake) -> Failure {
   :mistake("{file}:{mistake.line_number}: {mistake.message}")
 }
 
-// Whether the timeline would be printed into this file. A terminal or /dev/null is safe to share.
-fn is_standard_output(path: Path) -> Bool {
+fn book_path(options: Options) -> Path { "{options.folder.path()}/book.txt" }
+
+// Whether the stream is printed into this file. A terminal, a pipe or /dev/null is safe to share.
+fn is_printed_into(stream: Path, path: Path) -> Bool {
   claim never uses files except [io.stat, io.is_same_file]
 
-  // A bad path is reported when it's read or saved, and a system needn't have /dev/stdout.
-  (io.stat(path)?.kind == :file and io.is_same_file(path, "/dev/stdout")) catch _ { false }
+  // A bad path is reported when it's read or saved, and a system needn't have the stream's name.
+  (io.stat(stream)?.kind == :file and io.is_same_file(path, stream)) catch _ { false }
+}
+
+fn is_standard_output(path: Path) -> Bool { is_printed_into("/dev/stdout", path) }
+fn is_standard_error(path: Path) -> Bool { is_printed_into("/dev/stderr", path) }
+
+// A run can fail before it reaches an input, so this looks ahead at all of them.
+fn is_standard_error_an_input(options: Options) -> Bool {
+  claim never uses files except [files.read]
+
+  // The script is first, as even a look at a book.txt that links to elsewhere prints a message.
+  book_file = book_path(options)
+  if is_standard_error(options.script_file.path()) or is_standard_error(book_file) { return true }
+
+  // What can't be read here is reported later. A pipe can only be read once, so it's left till
+  // then.
+  text = {
+    if io.stat("/dev/stderr")?.kind != :file or io.stat(book_file)?.kind != :file { return false }
+    io.read(book_file).utf8_lossy()
+  } catch _ {
+    return false
+  }
+
+  manuscript.sample_names(text).any(sample => {
+    is_standard_error(options.folder.path().resolve_inside(sample)) catch _ { false }
+  })
 }
 
 fn overwrite_refusal(options: Options) -> Failure {
@@ -67,10 +94,18 @@ fn overwrite_refusal(options: Options) -> Failure {
 
 // Every input is read here, so none of them can be a file that the run writes to.
 fn read_input(path: Path, options: Options, edit inputs: List<Input>) -> List<u8> fails Failure {
-  claim never uses files except [io.is_same_file, is_standard_output, io.stat, io.read]
+  claim never uses files except [
+    io.is_same_file,
+    is_standard_output,
+    is_standard_error,
+    io.stat,
+    io.read,
+  ]
   claim before io.read(input, _) { io.is_same_file(input, options.sound.path()) returned false }
   claim before io.read(input, _) { is_standard_output(input) returned false }
+  claim before io.read(input, _) { is_standard_error(input) returned false }
 
+  if is_standard_error(path) { fail :messages_go_to_input }
   if is_standard_output(path) {
     fail :bad_path("the timeline would be written into one of the inputs")
   }
@@ -92,7 +127,7 @@ fn read_text(path: Path, name: Str, options: Options, edit inputs: List<Input>) 
 fn read_book(options: Options, edit inputs: List<Input>) -> Book fails Failure {
   folder = options.folder.path()
   name = "{options.folder.text().trim_suffix("/")}/book.txt"
-  text = read_text("{folder}/book.txt", name, options, edit inputs)
+  text = read_text(book_path(options), name, options, edit inputs)
   manuscript.parse(text, sample => {
     path = folder.resolve_inside(sample) catch _ {
       fail Failure.mistake("{name}: {sample} isn't inside the book's folder")
@@ -249,16 +284,23 @@ fn with_wait_range(problem: cli.Error) -> cli.Error {
 }
 
 fn main() -> u8 {
-  claim never uses files except [run]
+  claim never uses files except [is_standard_error_an_input, run]
   claim never uses Console except [cli.read, cli.report, run]
   claim run.calls.size <= 1
 
+  // Only a wrong option is reported without asking where the message would go.
+  claim never uses Stderr except [cli.read, cli.report, run, report_error]
+  claim before run(given) { is_standard_error_an_input(given) returned false }
+  claim before report_error(_, _) { is_standard_error_an_input returned false }
+
   options = cli.read<Options>("talking-book") catch e { return cli.report(with_wait_range(e)) }
+  if is_standard_error_an_input(options) { return 2 }
   run(options) catch failure {
     return match failure {
       :mistake(message) => report_error(1, message)
       :bad_path(message) => report_error(2, message)
       :write_failed(message) => report_error(3, message)
+      :messages_go_to_input => 2
     }
   }
 

@@ -30,6 +30,15 @@ pub fn parse<E>(text: Str, load: fn(Str) -> SampleFile fails E) -> Book fails Mi
   Book { languages, pages, format, sound: take parser.samples.sound }
 }
 
+// Returns the file that each `sample` line names, whatever mistakes the book has.
+pub fn sample_names(text: Str) -> Set<Text> {
+  var lines = Lines(text), names = Set<Text>()
+  loop {
+    var line = lines.next() else return names
+    if line.accept("sample") and not line.word().is_empty() { names.add(line.rest) }
+  }
+}
+
 fn parse_languages(edit line: Line) -> Languages {
   has_keyword = line.accept("languages")
   first = line.word()

@@ -149,6 +149,12 @@ test "a language's name is the same wherever it's used, however its marks were t
     == `1: expected "languages" and two different names`
 }
 
+test "the samples' names are found, even among mistakes" {
+  text =
+    "oops\nsample a x\n# sample a y\n0 5 sample a y\nsample\n\tsample c  in stereo \nsample b x"
+  expect sample_names(text) == Set.of(["x", "in stereo"])
+}
+
 test "every sentence needs its match" {
   expect mistake_after("sample Yoruba MNO", "sentence") == `19: expected "sample Yoruba" and a file`
   expect mistake_after("Yoruba MNO", each("English MNO", "Yoruba"))
