@@ -65,6 +65,15 @@ code=0
 test "$code" = 2
 echo 'talking-book: the timeline would be lost, as it goes to the --sound file' | diff - error
 
+# So would the messages.
+printf '0 turn 1\n5 touch 1 1 1 a\n' > turns.txt
+printf 'languages a b\npage 1\nsentence\nsample a hello.wav\n0 5 Hi\nsample b sannu.wav\n' > story/book.txt
+code=0
+"$PROGRAM" story turns.txt --sound both 2> both > timeline.tsv || code=$?
+test "$code" = 2
+test ! -s timeline.tsv
+echo 'talking-book: the messages would be lost, as they go to the --sound file' | diff - both
+
 # A run that's too long for a WAV file is refused, and the old sound is kept. At this rate, a file
 # only holds a second.
 python3 - <<'END'
