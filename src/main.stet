@@ -232,6 +232,12 @@ fn run(options: Options) fails Failure {
       }
   }
 
+  claim before write_outputs(sound, _, _) {
+    after simulation.run returned _ {
+      is_standard_output(sound) returned false and is_standard_error(sound) returned false
+    }
+  }
+
   // Reading and playing can take any length of time, so only a check after them will do.
   claim before write_outputs(_, _, _) {
     any read_script(_, _, all_read) returned _ {

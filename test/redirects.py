@@ -11,6 +11,7 @@ import wave
 
 SCRIPT = b"0 turn 1\n"
 BOOK = b"languages a b\npage 1\nsentence\nsample a a.wav\n0 5 Hi\nsample b b.wav\n"
+MESSAGES_LOST = b"talking-book: the messages would be lost, as they go to the --sound file\n"
 INPUTS = ["turns.txt", "story/book.txt", "story/a.wav", "story/b.wav"]
 OWN_FILES = ["out.wav"] + INPUTS
 
@@ -95,6 +96,15 @@ with open("other.txt", "ab") as messages:
     assert play(subprocess.DEVNULL, script="other.txt", sound="", stderr=messages) == 2
 assert pathlib.Path("other.txt").read_bytes().startswith(SCRIPT + b"talking-book: --sound")
 
+# If the messages go to the sound's file, by any name, all that it gets is the refusal.
+os.symlink("out.wav", "soft")
+os.link("out.wav", "hard")
+for name, sound in itertools.product(["out.wav", "soft", "hard"], ["out.wav", "soft", "hard", "/dev/stderr"]):
+    earlier = pathlib.Path("out.wav").read_bytes()
+    with open(name, "ab") as messages:
+        assert play(subprocess.DEVNULL, sound=sound, stderr=messages) == 2, (name, sound)
+    assert pathlib.Path(name).read_bytes() == earlier + MESSAGES_LOST, (name, sound)
+
 # Anywhere else will do, even a device that's also the script or the sound.
 with open("story/timeline.tsv", "wb") as timeline:
     assert play(timeline) == 0
@@ -107,3 +117,14 @@ assert play(subprocess.DEVNULL, sound="/dev/null") == 0
 keyboard, terminal = pty.openpty()
 os.write(keyboard, SCRIPT + b"\x04")
 assert play(terminal, script="/dev/stdin", stdin=terminal) == 0
+
+# The messages can share any of those with the timeline, and they all arrive.
+with open("log", "wb") as log:
+    assert play(log, stderr=log) == 0
+lines = pathlib.Path("log").read_text().splitlines()
+assert [line[:8] for line in lines] == ["on_ms\tof", "399\t404\t", "The book"], lines
+assert play(far, stderr=far) == 0
+assert play(subprocess.PIPE, stderr=subprocess.STDOUT) == 0
+assert play(subprocess.DEVNULL, sound="/dev/null", stderr=subprocess.DEVNULL) == 0
+os.write(keyboard, SCRIPT + b"\x04")
+assert play(terminal, script="/dev/stdin", stdin=terminal, stderr=terminal) == 0
