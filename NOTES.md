@@ -46,6 +46,6 @@
 - No book is refused for its size in memory. Each run reports the memory that the book needs.
 - A run whose sound wouldn't fit in a WAV file, which holds 4 GiB, is refused. So may one that would end in that file's last millisecond.
 - `--sound` replaces the file that it names, wherever that is, unless the run reads it or prints to it. An input is both the file that was read and whatever has its name when saving begins. If one is deleted during the run, a new `--sound` file that the disk gives the same number is taken for it, and refused.
-- A run is refused if its standard output is the `--sound` file or an input. That can't save a file that the shell's `>` has already emptied.
+- A run is refused if its standard output or standard error is the `--sound` file or an input. A terminal, a pipe or /dev/null can be shared, and the two streams can share a file.
 - Standard error is compared with every sample that book.txt names, even below a mistake. If book.txt is a pipe, it's only compared with those that the run reaches.
 - Nothing is written if an input has a mistake, and the timeline is only printed once the sound has been saved.

@@ -112,7 +112,7 @@ The first three groups are in src/rules.stet.
 - A script that's accepted is in order of time, and names only pages and words that the book has. Every line that's found in it becomes an event. Finding the lines is only tested.
 - No input is read until the system has said that it isn't the `--sound` file. The exception is a first look through book.txt, which only lists the samples' names.
 - No input is read, apart from that look, until it has passed the check that it isn't standard output or standard error. No message but a wrong option's is printed until the inputs have been searched for standard error. What those checks find is only tested.
-- Once the script has been played, and before anything is saved, the system is asked again that the `--sound` file is none of the files on the run's list of inputs. That the list has every input, and still knows one that has moved, is only tested.
+- Once the script has been played, and before anything is saved, the `--sound` file has to pass the checks that it isn't standard output, standard error or a file on the run's list of inputs. That the list has every input, and still knows one that has moved, is only tested.
 - Only the `--sound` file is saved, and only once the book and the script have been read and played. The timeline is printed after that.
 
 ## What's only tested

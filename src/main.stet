@@ -150,8 +150,9 @@ fn read_script(options: Options, source: Book, edit inputs: List<Input>) -> List
 
 // Refuses a --sound name that leads to one of the run's other files.
 fn check_sound(options: Options, inputs: [Input]) fails Failure {
-  claim never uses files except [is_standard_output, io.stat, io.is_same_file]
+  claim never uses files except [is_standard_output, is_standard_error, io.stat, io.is_same_file]
   claim if succeeds { is_standard_output(options.sound.path()) returned false }
+  claim if succeeds { is_standard_error(options.sound.path()) returned false }
   claim if succeeds {
     every input in inputs {
       io.is_same_file(input.path, options.sound.path()) returned false
@@ -161,6 +162,10 @@ fn check_sound(options: Options, inputs: [Input]) fails Failure {
   sound = options.sound.path()
   if is_standard_output(sound) {
     fail :bad_path("the timeline would be lost, as it goes to the --sound file")
+  }
+
+  if is_standard_error(sound) {
+    fail :bad_path("the messages would be lost, as they go to the --sound file")
   }
 
   {
@@ -225,20 +230,19 @@ fn run(options: Options) fails Failure {
   // Nothing is written until both inputs have been read, and then it's just what they call for.
   claim before write_outputs(sound, written, played) {
     sound == options.sound.path()
-      and is_standard_output(sound) returned false
       and read_book(options, _) returned written
       and any read_script(given, _, _) returned listed {
         given == options and is_whole_run(session_of(options, written, listed), played)
       }
   }
 
+  // Reading and playing can take any length of time, so only checks after them will do.
   claim before write_outputs(sound, _, _) {
     after simulation.run returned _ {
       is_standard_output(sound) returned false and is_standard_error(sound) returned false
     }
   }
 
-  // Reading and playing can take any length of time, so only a check after them will do.
   claim before write_outputs(_, _, _) {
     any read_script(_, _, all_read) returned _ {
       after simulation.run returned _ { check_sound(options, all_read) returned _ }

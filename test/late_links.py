@@ -9,15 +9,21 @@ import wave
 TOP = os.getcwd()
 SOUND = "out/story.wav"
 TIMELINE_LOST = b"talking-book: the timeline would be lost, as it goes to the --sound file\n"
+MESSAGES_LOST = b"talking-book: the messages would be lost, as they go to the --sound file\n"
 OVERWRITE = b"talking-book: --sound would overwrite out/story.wav, which is an input\n"
 
 
-def contents():
-    return {path: path.read_bytes() for path in pathlib.Path().rglob("*") if path.is_file()}
+def contents(left_out):
+    files = [path for path in pathlib.Path().rglob("*") if path.is_file()]
+    return {
+        path: path.read_bytes()
+        for path in files
+        if not os.path.samestat(path.stat(), os.fstat(left_out.fileno()))
+    }
 
 
 def play(change):
-    """Returns the exit code, the messages, and whether the run left every file as it was."""
+    """Returns the exit code, the messages, and whether the run left every other file as it was."""
     os.chdir(tempfile.mkdtemp(dir=TOP))
     os.mkdir("story")
     os.mkdir("out")
@@ -31,16 +37,16 @@ def play(change):
     os.mkfifo("turns")
 
     command = [os.environ["PROGRAM"], "story", "turns", "--sound", SOUND]
-    with open("timeline", "wb") as timeline:
-        run = subprocess.Popen(command, stdout=timeline, stderr=subprocess.PIPE)
+    with open("timeline", "wb") as timeline, open("messages", "wb") as messages:
+        run = subprocess.Popen(command, stdout=timeline, stderr=messages)
+    messages = open("messages", "rb")
 
     # This only opens once the run has read the book, and has opened the other end.
     with open("turns", "w") as script:
         change()
-        before = contents()
+        before = contents(messages)
         script.write("0 turn 1\n")
-    messages = run.communicate(timeout=60)[1]
-    return run.returncode, messages, contents() == before
+    return run.wait(timeout=60), messages.read(), contents(messages) == before
 
 
 def link(name):
@@ -86,3 +92,5 @@ for change in link, hard_link, move, move_and_link, save_again_and_link, link_th
 for change in link, hard_link, move, move_and_link, link_through_folder:
     outcome = play(lambda: change("timeline"))
     assert outcome == (2, TIMELINE_LOST, True), (change, outcome)
+    outcome = play(lambda: change("messages"))
+    assert outcome == (2, MESSAGES_LOST, True), (change, outcome)
