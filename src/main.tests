@@ -815,3 +815,77 @@ test "a time to keep a place that's too long is refused" with scenarios {
       == refusal(2, "--keep must be 0 to 65535 (see --help)")
   })
 }
+
+const first_sentence = """
+  languages English Yoruba
+  page 1
+  sentence
+  sample English A
+  100 300 This
+  350 600 is
+  sample Yoruba B
+  50 500 Ìjàpá
+
+  """
+
+const second_sentence = """
+  sentence
+  sample English C
+  40 480 Tortoise.
+  sample Yoruba D
+  60 300 Ebi
+  340 650 ń
+  """
+
+const first_sentence_rows: List<Text> = [
+  "499|699|3992|5592|1|1|1|English|This",
+  "749|999|5992|7992|1|1|2|English|is",
+]
+
+// The book also has a folder called takes, with another A in it, and there's a spare B outside it.
+fn with_takes(book_text: Str, turns: Str, scene: fn()) {
+  with_story(book_text, turns, () => {
+    for index, ms in [640, 576, 512, 704] {
+      tone = "ABCD".bytes[index]
+      write_file("story/{Char(tone)}", tones([(tone, ms)]))
+    }
+
+    write_file("story/takes/A", tones([('T', 640)]))
+    write_file("spare", tones([('B', 576)]))
+    scene()
+  })
+}
+
+test "a sample's path can have .. in it" with scenarios {
+  with_takes(first_sentence.replace("English A", "English takes/../takes/A"), "0 turn 1", () => {
+    expect_outputs("", first_sentence_rows, [('.', 399), ('T', 640)])
+  })
+}
+
+test "a refrain's sound is counted once, though it's named with and without .." with scenarios {
+  story = first_sentence.replace("English A", "English takes/A")
+    + second_sentence.replace("C\n40 480 Tortoise.", "takes/../takes/A\n100 300 This\n350 600 is")
+  rows = first_sentence_rows
+    + ["1139|1339|9112|10712|1|2|1|English|This", "1389|1639|11112|13112|1|2|2|English|is"]
+  with_takes(story, "0 turn 1", () => {
+    expect_outputs("", rows, [('.', 399), ('T', 1280)])
+    expect run_command(play).stderr.starts_with("The book needs 15,360 bytes of sound")
+  })
+}
+
+test "a path that leaves the book's folder is a mistake, even if it comes back" with scenarios {
+  path = each("../story/B", "takes/../../spare")
+  with_takes(first_sentence.replace("Yoruba B", "Yoruba {path}"), "0 turn 1", () => {
+    expect run_command(play)
+      == refusal(1, "story/book.txt: the path {path} leaves the book's folder")
+    expect read_file_bytes("out.wav") is none
+  })
+}
+
+test "the sound never replaces a sample whose path has .. in it" with scenarios {
+  with_takes(first_sentence.replace("Yoruba B", "Yoruba takes/../B"), "0 turn 1", () => {
+    expect run_command("story turns --sound story/B")
+      == refusal(2, "--sound would overwrite story/B, which is an input")
+    expect read_file_bytes("story/B") == tones([('B', 576)])
+  })
+}
