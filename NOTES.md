@@ -17,6 +17,7 @@
 11. A touched word is heard only while its page is open, and is lit only while its own sound plays.
 12. Coming straight back never skips any of the story. That's when a page settles again at most `--keep` ms after the millisecond in which it was dropped, and no other page has settled in between.
 13. A place is only ever kept for the page that she left. Any other page starts at its top.
+14. No sample is ever read from outside the book's folder.
 
 ## Other rules
 - A page is "merely flipped past" until it has lain open for the settling time, which is 400 ms unless `--settle` changes it. A sensor that never stays steady for that long never gets its page read.
@@ -42,7 +43,9 @@
 - A run lasts until its script is over, even if the last line is an ignored touch. The sound runs on to it in silence.
 - Ignored touches are only reported by a run that succeeds, in order of time.
 - A word's times are rounded up to a frame, and the timeline's milliseconds are rounded down.
-- A sample has to be inside the book's folder. It may have no words, as a sound effect doesn't, and one that's named twice is stored once, even by another path or a symbolic link. A copy or a hard link is another sample.
+- A sample's path is followed as the system would follow it. So `..` after a link goes up from where the link leads, and a missing folder is a missing file (exit 2), even if `..` comes next.
+- One kind of link still gets the runtime's advice about package.stet, above the message that it leaves the book's folder. The book has to be given by a relative path that's a link or has several names, such as `books/demo`, and the link has to be a full path elsewhere with those names in it, such as `/old/books/demo/take.wav`. Telling that from a link that works would need leave to read the working folder. The advice is printed even into a later sample, which that run never reads.
+- A sample may have no words, as a sound effect doesn't, and one that's named twice is stored once, even by another path or a symbolic link. A copy or a hard link is another sample.
 - No book is refused for its size in memory. Each run reports the memory that the book needs.
 - A run whose sound wouldn't fit in a WAV file, which holds 4 GiB, is refused. So may one that would end in that file's last millisecond.
 - `--sound` replaces the file that it names, wherever that is, unless the run reads it or prints to it. An input is both the file that was read and whatever has its name when saving begins. If one is deleted during the run, a new `--sound` file that the disk gives the same number is taken for it, and refused.

@@ -27,6 +27,7 @@ A book is a folder with its samples and a `book.txt`, in UTF-8:
 - Each sentence has a sample in each language, in the order of the first line. A language's name is one word.
 - A word's times are its start and end, in milliseconds from the start of its sample. Words go in order and can't overlap.
 - Samples are PCM WAV files of 8, 16, 24 or 32 bits, at 1000 Hz or more. They all need the same format, which the output then has too.
+- A sample's path may have `..` and links, so long as it stays inside the book's folder at every step. A full path, in book.txt or in a link, has to start with the folder's real path, or with the full path that the book was given by on the command line. A link's can also start with the working folder and the book's path as it was given. Any other way out is a mistake, even if it comes back in, as `../demo/take.wav` does.
 - Here and in a script, indentation, blank lines and lines that start with `#` are ignored. Any line ending will do: LF, CR LF, CR, or one of Unicode's others.
 
 ## The script
@@ -112,6 +113,7 @@ The first three groups are in src/rules.stet.
 - A script that's accepted is in order of time, and names only pages and words that the book has. Every line that's found in it becomes an event. Finding the lines is only tested.
 - No input is read until the system has said that it isn't the `--sound` file. The exception is a first look through book.txt, which only lists the samples' names.
 - No input is read, apart from that look, until it has passed the check that it isn't standard output or standard error. No message but a wrong option's is printed until the inputs have been searched for standard error. What those checks find is only tested.
+- Each sample is read by a path that the system confines to the book's folder. Which paths are accepted, and which file each leads to, is only tested.
 - Once the script has been played, and before anything is saved, the `--sound` file has to pass the checks that it isn't standard output, standard error or a file on the run's list of inputs. That the list has every input, and still knows one that has moved, is only tested.
 - Only the `--sound` file is saved, and only once the book and the script have been read and played. The timeline is printed after that.
 

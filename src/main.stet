@@ -12,6 +12,7 @@ import ./device { Device }
 import ./lines { Mistake }
 import ./manuscript
 import ./output
+import ./samples
 import ./script
 import ./sensors
 import ./session { Session }
@@ -84,7 +85,7 @@ fn is_standard_error_an_input(options: Options) -> Bool {
   }
 
   manuscript.sample_names(text).any(sample => {
-    is_standard_error(options.folder.path().resolve_inside(sample)) catch _ { false }
+    is_standard_error(samples.find(options.folder.path(), sample)) catch _ { false }
   })
 }
 
@@ -125,12 +126,19 @@ fn read_text(path: Path, name: Str, options: Options, edit inputs: List<Input>) 
 }
 
 fn read_book(options: Options, edit inputs: List<Input>) -> Book fails Failure {
+  claim before read_input(path, _, _) {
+    path == book_path(options) or samples.find(options.folder.path(), _) returned path
+  }
+
   folder = options.folder.path()
   name = "{options.folder.text().trim_suffix("/")}/book.txt"
   text = read_text(book_path(options), name, options, edit inputs)
   manuscript.parse(text, sample => {
-    path = folder.resolve_inside(sample) catch _ {
-      fail Failure.mistake("{name}: {sample} isn't inside the book's folder")
+    path = samples.find(folder, sample) catch e {
+      fail match e {
+        samples.Problem(problem) => Failure.mistake("{name}: the path {sample} {problem.message}")
+        io.Error(reason) => Failure.bad_path("{reason.unquoted()}")
+      }
     }
 
     contents = read_input(path, options, edit inputs)
@@ -217,13 +225,7 @@ spec fn session_of(options: Options, source: Book, events: [script.Event]) -> Se
 }
 
 fn run(options: Options) fails Failure {
-  claim never uses files except [
-    check_sound,
-    read_input,
-    Path.resolve_inside,
-    io.real_path,
-    write_outputs,
-  ]
+  claim never uses files except [check_sound, read_input, samples.find, io.real_path, write_outputs]
   claim never uses Console except [write_outputs]
   claim before read_input(_, reading_for, _) { reading_for == options }
 

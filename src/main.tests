@@ -190,7 +190,7 @@ test "a mistake says where it is, and nothing is written" with scenarios {
     expect run_command(play) == refusal(2, "story/mno: no such file or folder")
     write_file("story/book.txt", small_book_text.replace("mno", "../turns"))
     expect run_command(play)
-      == refusal(1, "story/book.txt: ../turns isn't inside the book's folder")
+      == refusal(1, "story/book.txt: the path ../turns leaves the book's folder")
     expect read_file_bytes("out.wav") is none
   })
 }

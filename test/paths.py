@@ -108,13 +108,22 @@ os.symlink("story", "alias")
 os.symlink(".", "here")
 for book in "alias", "alias/", "./alias/.", "here/story", "copy/../story", "story/../story":
     os.symlink(f"{TOP}/{book}/takes/a", "story/link")
+    os.symlink(f"{TOP}/{book}/../a", "story/leaving")
     for given in book, f"{TOP}/{book}":
         check("link", 0, "story/takes/a", given)
         check(f"{BOOK}/a", 0, "story/a", given)
         check("full-out", 1, None, given)
+        check("leaving", 1, None, given)
     check(f"{TOP}/{book}/a", 0, "story/a", f"{TOP}/{book}")
     check("link", 1, None)
     os.remove("story/link")
+    os.remove("story/leaving")
+
+# Only the runtime can tell this link from those, and it adds a line of its own.
+os.symlink("story", "copy/alias")
+os.symlink(f"{TOP}/copy/alias/a", "story/link")
+exit_code, lines = play("link", "alias")
+assert exit_code == 1 and lines[-1].endswith("the path link leaves the book's folder"), lines
 
 # A sample is spared standard error's messages, by whatever path it's named.
 for sample in "takes/../a", "takes/near", "full":
