@@ -50,42 +50,48 @@ type Failure = mistake(Text) | bad_path(Text) | write_failed(Text) | messages_go
 // A file that the run has read. If it's moved, `stat` still says which file it is.
 type Input { path: Path, stat: io.Stat? }
 
+// A run's own files, apart from the sound. The two streams are slow to look up for every sample.
+type Files { output: io.Stat?, error: io.Stat?, inputs: List<Input> = [] }
+
 fn mistake_in(file: Str, mistake: Mistake) -> Failure {
   :mistake("{file}:{mistake.line_number}: {mistake.message}")
 }
 
 fn book_path(options: Options) -> Path { "{options.folder.path()}/book.txt" }
 
-// Whether the stream is printed into this file. A terminal, a pipe or /dev/null is safe to share.
-fn is_printed_into(stream: Path, path: Path) -> Bool {
-  claim never uses files except [io.stat, io.is_same_file]
-
-  // A bad path is reported when it's read or saved, and a system needn't have the stream's name.
-  (io.stat(stream)?.kind == :file and io.is_same_file(path, stream)) catch _ { false }
+fn is_same(first: io.Stat?, second: io.Stat?) -> Bool {
+  first is some(one) and second is some(other) and one.is_same_file(other)
 }
 
-fn is_standard_output(path: Path) -> Bool { is_printed_into("/dev/stdout", path) }
-fn is_standard_error(path: Path) -> Bool { is_printed_into("/dev/stderr", path) }
+// Returns none for a terminal, a pipe or /dev/null, which are safe to share. A bad path is reported
+// when it's read or saved, and a system needn't have /dev/stdout or /dev/stderr.
+fn regular_file(path: Path) -> io.Stat? {
+  claim never uses files except [io.stat]
+
+  stat = try (io.stat(path) catch _ { none })
+  if stat.kind is :file { stat } else { none }
+}
+
+fn standard_output() -> io.Stat? { regular_file("/dev/stdout") }
+fn standard_error() -> io.Stat? { regular_file("/dev/stderr") }
+fn is_standard_output(path: Path) -> Bool { is_same(regular_file(path), standard_output()) }
+fn is_standard_error(path: Path) -> Bool { is_same(regular_file(path), standard_error()) }
 
 // A run can fail before it reaches an input, so this looks ahead at all of them.
 fn is_standard_error_an_input(options: Options) -> Bool {
   claim never uses files except [files.read]
 
+  error = standard_error() else return false
+
   // The script is first, as even a look at a book.txt that links to elsewhere prints a message.
-  book_file = book_path(options)
-  if is_standard_error(options.script_file.path()) or is_standard_error(book_file) { return true }
+  if is_same(regular_file(options.script_file.path()), error) { return true }
 
-  // What can't be read here is reported later. A pipe can only be read once, so it's left till
-  // then.
-  text = {
-    if io.stat("/dev/stderr")?.kind != :file or io.stat(book_file)?.kind != :file { return false }
-    io.read(book_file).utf8_lossy()
-  } catch _ {
-    return false
-  }
-
-  manuscript.sample_names(text).any(sample => {
-    is_standard_error(samples.find(options.folder.path(), sample)) catch _ { false }
+  // A pipe can only be read once, so that's left for the run, as is reporting a failure.
+  book_file = regular_file(book_path(options)) else return false
+  if is_same(book_file, error) { return true }
+  text = io.read(book_path(options)) catch _ { return false }
+  manuscript.sample_names(text.utf8_lossy()).any(sample => {
+    is_same(regular_file(samples.find(options.folder.path(), sample)), error) catch _ { false }
   })
 }
 
@@ -94,45 +100,44 @@ fn overwrite_refusal(options: Options) -> Failure {
 }
 
 // Every input is read here, so none of them can be a file that the run writes to.
-fn read_input(path: Path, options: Options, edit inputs: List<Input>) -> List<u8> fails Failure {
-  claim never uses files except [
-    io.is_same_file,
-    is_standard_output,
-    is_standard_error,
-    io.stat,
-    io.read,
-  ]
+fn read_input(path: Path, options: Options, edit own: Files) -> List<u8> fails Failure {
+  claim never uses files except [io.is_same_file, io.stat, io.read]
   claim before io.read(input, _) { io.is_same_file(input, options.sound.path()) returned false }
-  claim before io.read(input, _) { is_standard_output(input) returned false }
-  claim before io.read(input, _) { is_standard_error(input) returned false }
-
-  if is_standard_error(path) { fail :messages_go_to_input }
-  if is_standard_output(path) {
-    fail :bad_path("the timeline would be written into one of the inputs")
+  claim before io.read(input, _) {
+    any io.stat(asked) returned stat {
+      asked == input and not is_same(stat, old own.output) and not is_same(stat, old own.error)
+    }
   }
 
+  claim own.output == old own.output and own.error == old own.error
+
   {
+    stat = io.stat(path)
+    if is_same(stat, own.error) { fail Failure.messages_go_to_input }
+    if is_same(stat, own.output) {
+      fail Failure.bad_path("the timeline would be written into one of the inputs")
+    }
+
     if io.is_same_file(path, options.sound.path()) { fail overwrite_refusal(options) }
-    inputs.push(Input { path, stat: io.stat(path) })
+    own.inputs.push(Input { path, stat })
     io.read(path)
   } catch io.Error(e) {
     fail :bad_path("{e.unquoted()}")
   }
 }
 
-fn read_text(path: Path, name: Str, options: Options, edit inputs: List<Input>) -> Text
-    fails Failure {
-  read_input(path, options, edit inputs).into_text() else fail :mistake("{name} isn't UTF-8 text")
+fn read_text(path: Path, name: Str, options: Options, edit own: Files) -> Text fails Failure {
+  read_input(path, options, edit own).into_text() else fail :mistake("{name} isn't UTF-8 text")
 }
 
-fn read_book(options: Options, edit inputs: List<Input>) -> Book fails Failure {
+fn read_book(options: Options, edit own: Files) -> Book fails Failure {
   claim before read_input(path, _, _) {
     path == book_path(options) or samples.find(options.folder.path(), _) returned path
   }
 
   folder = options.folder.path()
   name = "{options.folder.text().trim_suffix("/")}/book.txt"
-  text = read_text(book_path(options), name, options, edit inputs)
+  text = read_text(book_path(options), name, options, edit own)
   manuscript.parse(text, sample => {
     path = samples.find(folder, sample) catch e {
       fail match e {
@@ -141,7 +146,7 @@ fn read_book(options: Options, edit inputs: List<Input>) -> Book fails Failure {
       }
     }
 
-    contents = read_input(path, options, edit inputs)
+    contents = read_input(path, options, edit own)
     real_name = io.real_path(path) catch e { fail Failure.bad_path("{e.unquoted()}") }
     manuscript.SampleFile { real_name, contents }
   }) catch Mistake(e) {
@@ -149,10 +154,10 @@ fn read_book(options: Options, edit inputs: List<Input>) -> Book fails Failure {
   }
 }
 
-fn read_script(options: Options, source: Book, edit inputs: List<Input>) -> List<script.Event>
+fn read_script(options: Options, source: Book, edit own: Files) -> List<script.Event>
     fails Failure {
   name = options.script_file.text()
-  text = read_text(options.script_file.path(), name, options, edit inputs)
+  text = read_text(options.script_file.path(), name, options, edit own)
   script.parse(text, source) catch e { fail mistake_in(name, e) }
 }
 
@@ -179,8 +184,9 @@ fn check_sound(options: Options, inputs: [Input]) fails Failure {
   {
     existing = io.stat(sound)
     for input in inputs {
-      was_read = existing is some(now) and input.stat is some(then) and now.is_same_file(then)
-      if was_read or io.is_same_file(input.path, sound) { fail overwrite_refusal(options) }
+      if is_same(input.stat, existing) or io.is_same_file(input.path, sound) {
+        fail overwrite_refusal(options)
+      }
     }
   } catch io.Error(e) {
     fail :bad_path("{e.unquoted()}")
@@ -225,9 +231,19 @@ spec fn session_of(options: Options, source: Book, events: [script.Event]) -> Se
 }
 
 fn run(options: Options) fails Failure {
-  claim never uses files except [check_sound, read_input, samples.find, io.real_path, write_outputs]
+  claim never uses files except [
+    regular_file,
+    check_sound,
+    read_input,
+    samples.find,
+    io.real_path,
+    write_outputs,
+  ]
   claim never uses Console except [write_outputs]
   claim before read_input(_, reading_for, _) { reading_for == options }
+  claim before read_input(_, _, known) {
+    standard_output returned known.output and standard_error returned known.error
+  }
 
   // Nothing is written until both inputs have been read, and then it's just what they call for.
   claim before write_outputs(sound, written, played) {
@@ -246,18 +262,18 @@ fn run(options: Options) fails Failure {
   }
 
   claim before write_outputs(_, _, _) {
-    any read_script(_, _, all_read) returned _ {
-      after simulation.run returned _ { check_sound(options, all_read) returned _ }
+    any read_script(_, _, known) returned _ {
+      after simulation.run returned _ { check_sound(options, known.inputs) returned _ }
     }
   }
 
   claim if succeeds { write_outputs returned _ }
   claim write_outputs.calls.size <= 1
 
-  var inputs = List<Input>()
-  check_sound(options, inputs)
-  source = read_book(options, edit inputs)
-  events = read_script(options, source, edit inputs)
+  var own = Files { output: standard_output(), error: standard_error() }
+  check_sound(options, own.inputs)
+  source = read_book(options, edit own)
+  events = read_script(options, source, edit own)
   tables = Tables(source.pages)
   timing = sensors.Timing {
     settle_ms: u16(options.settle),
@@ -269,7 +285,7 @@ fn run(options: Options) fails Failure {
     fail :mistake("the narration lasts longer than a WAV file can")
   }
 
-  check_sound(options, inputs)
+  check_sound(options, own.inputs)
   write_outputs(options.sound.path(), source, performance) catch e {
     fail :write_failed("{e.unquoted()}")
   }
