@@ -1,7 +1,7 @@
 # Notes
 
 ## Open questions
-- What should a switch do while her place is being kept? The ticket says that the story "carries on where it stopped", and that nothing more is read of a page that had ended, but rule 2 says that a switch resumes at the start of the matching sentence. For now rule 2 wins, just as on an open page. So she comes back to that sentence's start, even if she has switched back again, and a page that had ended reads its last sentence.
+None.
 
 ## Rules that must always hold
 1. A word is lit only while its own sound is playing, and for all of that time.
@@ -20,12 +20,12 @@
 14. No sample is ever read from outside the book's folder.
 
 ## Other rules
-- A page is "merely flipped past" until it has lain open for the settling time, which is 400 ms unless `--settle` changes it. A sensor that never stays steady for that long never gets its page read.
+- A page is "merely flipped past" until it has lain open for the settling time, which is 400 ms unless `--settle` changes it. A sensor that never stays steady for that long never gets its page read, and a worn one gets no warning.
 - The sensors and the switch are polled at the start of each millisecond, after all of that millisecond's events. So a page that's turned to at 0 is first heard at 399, on its 400th poll, and events that undo each other at the same time do nothing but end a flicker.
 - A page that has been left carries on until its release time is up, or another page settles. Its word goes dark on the frame at which its sound is cut off.
 - A page that's opened again too late, or after another has settled, is read from its top, in whichever language the switch is set to.
-- The settling time counts toward `--keep`. So a place is never kept if `--keep` is less than `--settle`.
-- A switch doesn't change how long a place is kept.
+- The settling time counts toward `--keep`. So a place is never kept if `--keep` is less than `--settle`, and there's no warning of that.
+- A switch while she's away brings her back to the start of the matching sentence, even after the page's end or a switch there and back. It doesn't change how long her place is kept.
 - A sentence follows the last with no pause, so any pause belongs in the samples. A switch that falls exactly between two sentences repeats the earlier one.
 - A switch after a page's end reads that page's last sentence in the new language.
 - A switch acts at once on a page that's in its release time, as the book can't yet know whether that page is coming back. So a finished page that's being turned away may say part of a word.
@@ -43,6 +43,9 @@
 - A run lasts until its script is over, even if the last line is an ignored touch. The sound runs on to it in silence.
 - Ignored touches are only reported by a run that succeeds, in order of time.
 - A word's times are rounded up to a frame, and the timeline's milliseconds are rounded down.
+- A word's text is the rest of its line, even with a `#` in it.
+- A sample is as long as its header says, and is refused if its file is shorter.
+- A book.txt that links to elsewhere is refused with exit 2, and with the runtime's advice about package.stet.
 - A sample's path is followed as the system would follow it. So `..` after a link goes up from where the link leads, and a missing folder is a missing file (exit 2), even if `..` comes next.
 - One kind of link still gets the runtime's advice about package.stet, above the message that it leaves the book's folder. The book has to be given by a relative path that's a link or has several names, such as `books/demo`, and the link has to be a full path elsewhere with those names in it, such as `/old/books/demo/take.wav`. Telling that from a link that works would need leave to read the working folder. The advice is printed even into a later sample, which that run never reads.
 - A sample may have no words, as a sound effect doesn't, and one that's named twice is stored once, even by another path or a symbolic link. A copy or a hard link is another sample.
@@ -51,4 +54,5 @@
 - `--sound` replaces the file that it names, wherever that is, unless the run reads it or prints to it. An input is both the file that was read and whatever has its name when saving begins. If one is deleted during the run, a new `--sound` file that the disk gives the same number is taken for it, and refused.
 - A run is refused if its standard output or standard error is the `--sound` file or an input. A terminal, a pipe or /dev/null can be shared, and the two streams can share a file.
 - Standard error is compared with every sample that book.txt names, even below a mistake. If book.txt is a pipe, it's only compared with those that the run reaches.
+- An interrupted save may leave its hidden copy beside the `--sound` file.
 - Nothing is written if an input has a mistake, and the timeline is only printed once the sound has been saved.

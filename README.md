@@ -71,7 +71,7 @@ The timeline goes to standard output, with a tab-separated line for each time th
 
 A word or a language's name that has a straight double quote is printed between double quotes, with its own doubled, as a spreadsheet expects. So `"I` becomes `"""I"`. No other field is quoted. Books and scripts are written with no quoting.
 
-The frames are exact positions in the sound, and `off_frame` is the first dark one. Standard error says how much memory the book needs: the demo's cues take 256 bytes. Between calls, the firmware keeps 208 bytes for any book, in a 64-bit build. An hour of a 300-page book takes under half a second, from reading its samples to saving the sound.
+The frames are exact positions in the sound, and `off_frame` is the first dark one. Standard error says how much memory the book needs: the demo's cues take 256 bytes. Between calls, the firmware keeps 208 bytes for any book, in a 64-bit build. From reading its samples to saving the sound, an hour of a 300-page book takes under half a second in 8 kHz mono, and about a second in 44.1 kHz stereo, both at 16 bits.
 
 The exit code is 1 for a mistake in the book or the script, 2 for a wrong option or a file that can't be read, and 3 if the output can't be written.
 

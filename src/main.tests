@@ -889,3 +889,50 @@ test "the sound never replaces a sample whose path has .. in it" with scenarios 
     expect read_file_bytes("story/B") == tones([('B', 576)])
   })
 }
+
+test "after a switch while she's away, a page that had ended reads its last sentence"
+    with scenarios {
+  turns = "0 turn 1\n2000 close\n2500 language Yoruba\n3000 turn 1"
+  rows = first_sentence_rows + [
+    "1079|1519|8632|12152|1|2|1|English|Tortoise.",
+    "3459|3699|27672|29592|1|2|1|Yoruba|Ebi",
+    "3739|4049|29912|32392|1|2|2|Yoruba|ń",
+  ]
+  with_takes(first_sentence + second_sentence, turns, () => {
+    expect_outputs("", rows, [('.', 399), ('A', 640), ('C', 512), ('.', 1848), ('D', 704)])
+  })
+}
+
+test "after a switch there and back while she's away, her sentence starts again" with scenarios {
+  turns = "0 turn 1\n800 close\n1200 language Yoruba\n1300 language English\n2000 turn 1"
+  rows: List<Text> = [
+    "499|699|3992|5592|1|1|1|English|This",
+    "749|849|5992|6792|1|1|2|English|is",
+    "2499|2699|19992|21592|1|1|1|English|This",
+    "2749|2999|21992|23992|1|1|2|English|is",
+    "3079|3519|24632|28152|1|2|1|English|Tortoise.",
+  ]
+  with_takes(first_sentence + second_sentence, turns, () => {
+    expect_outputs("", rows, [('.', 399), ('A', 450), ('.', 1550), ('A', 640), ('C', 512)])
+  })
+}
+
+test "a word is the rest of its line, even with a # in it" with scenarios {
+  story = first_sentence.replace("This", "Room #1").replace("600 is", "600 is # note")
+  rows: List<Text> = [
+    "499|699|3992|5592|1|1|1|English|Room #1",
+    "749|999|5992|7992|1|1|2|English|is # note",
+  ]
+  with_takes(story, "0 turn 1", () => expect_outputs("", rows, [('.', 399), ('A', 640)]))
+}
+
+test "a sample is as long as its header says, and is refused if its file is shorter"
+    with scenarios {
+  whole = tones([('A', 640)])
+  with_takes(first_sentence, "0 turn 1", () => {
+    write_file("story/A", concat([whole, "AAAAAAAA"]))
+    expect_outputs("", first_sentence_rows, [('.', 399), ('A', 640)])
+    write_file("story/A", whole[..whole.size - 1])
+    expect run_command(play) == refusal(1, "story/book.txt:4: A is cut short")
+  })
+}

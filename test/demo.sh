@@ -18,3 +18,17 @@ code=0
 "$PROGRAM" demo demo/turns.txt --sound story.wav 2> error || code=$?
 echo "talking-book: demo/book.txt: the path samples/en-1-1.wav leaves the book's folder" | diff - error
 test "$code" = 1
+
+# A book.txt that links to elsewhere is refused too, as a file that can't be read.
+mv demo/book.txt .
+ln -s ../book.txt demo/book.txt
+code=0
+"$PROGRAM" demo demo/turns.txt --sound story.wav 2> error || code=$?
+test "$code" = 2
+grep -q 'demo/book.txt: access is denied' error
+
+# Not even that refusal goes into the script.
+code=0
+"$PROGRAM" demo demo/turns.txt --sound story.wav 2>> demo/turns.txt || code=$?
+test "$code" = 2
+cmp "$demo/turns.txt" demo/turns.txt
