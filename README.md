@@ -75,7 +75,7 @@ The frames are exact positions in the sound, and `off_frame` is the first dark o
 
 The exit code is 1 for a mistake in the book or the script, 2 for a wrong option or a file that can't be read, and 3 if the output can't be written.
 
-If standard error goes to the script, book.txt or a sample, by any name, the run exits 2, saves nothing and **prints nothing at all,** even if there's a mistake as well. Only a wrong option is still reported there. A file that's refused for being outside the book's folder isn't an input, so it isn't protected. Nor can anything save a file that the shell's `>` or `2>` has already emptied.
+If standard error goes to the script, book.txt or a sample, by any name, the run exits 2, saves nothing and **prints nothing at all,** even if there's a mistake as well. Only a wrong option is still reported there. A file that's refused for being outside the book's folder isn't an input, so it isn't protected, and NOTES.md has two rare cases with a sample that the run never reaches. Nothing can save a file that the shell's `>` or `2>` has already emptied.
 
 ## What's proved
 These hold for every book, script and choice of options, however large the book or long the run. They start from the book and the script as they were read, and end at the bytes that are handed over to be saved or printed. Reading and saving are only tested. A frame is one instant of sound, and a page is open from when it settles until it's dropped or another settles.
@@ -112,7 +112,7 @@ The first three groups are in src/rules.stet.
 - A run that succeeds prints the timeline's heading and rows to standard output, and nothing else. The rows cover just the times that words were lit, and give each word and language, quoted as above.
 - A script that's accepted is in order of time, and names only pages and words that the book has. Every line that's found in it becomes an event. Finding the lines is only tested.
 - No input is read until the system has said that it isn't the `--sound` file. The exception is a first look through book.txt, which only lists the samples' names.
-- No input is read, apart from that look, until it has passed the check that it isn't standard output or standard error. No message but a wrong option's is printed until the inputs have been searched for standard error. What those checks find is only tested.
+- No input is read, apart from that look, until it has passed the check that it isn't standard output or standard error. The program prints no message but a wrong option's until the inputs have been searched for standard error. What those checks find is only tested.
 - Each sample is read by a path that the system confines to the book's folder. Which paths are accepted, and which file each leads to, is only tested.
 - Once the script has been played, and before anything is saved, the `--sound` file has to pass the checks that it isn't standard output, standard error or a file on the run's list of inputs. That the list has every input, and still knows one that has moved, is only tested.
 - Only the `--sound` file is saved, and only once the book and the script have been read and played. The timeline is printed after that.

@@ -99,9 +99,10 @@ fn overwrite_refusal(options: Options) -> Failure {
   :bad_path("--sound would overwrite {options.sound.text()}, which is an input")
 }
 
-// Every input is read here, so none of them can be a file that the run writes to.
+// Every input is read here, so each is compared with the outputs, and listed for `check_sound`.
 fn read_input(path: Path, options: Options, edit own: Files) -> List<u8> fails Failure {
   claim never uses files except [io.is_same_file, io.stat, io.read]
+  claim before io.read(input, _) { input == path }
   claim before io.read(input, _) { io.is_same_file(input, options.sound.path()) returned false }
   claim before io.read(input, _) {
     any io.stat(asked) returned stat {
