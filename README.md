@@ -25,9 +25,9 @@ A book is a folder with its samples and a `book.txt`, in UTF-8:
 
 - Pages are numbered from 1, and have any number of sentences. A page with none is just a picture.
 - Each sentence has a sample in each language, in the order of the first line. A language's name is one word.
-- A word's times are its start and end, in milliseconds from the start of its sample. Words go in order and can't overlap.
-- Samples are PCM WAV files of 8, 16, 24 or 32 bits, at 1000 Hz or more. They all need the same format, which the output then has too.
-- A sample's path may have `..` and links, so long as it stays inside the book's folder at every step. A full path, in book.txt or in a link, has to start with the folder's real path, or with the full path that the book was given by on the command line. A link's can also start with the working folder and the book's path as it was given. Any other way out is a mistake, even if it comes back in, as `../demo/take.wav` does.
+- A word's times are its start and end, in milliseconds from the start of its sample. Words go in order and can't overlap. A word is the rest of its line, even with a `#` in it, and a sample may have no words.
+- Samples are PCM WAV files of 8, 16, 24 or 32 bits, at 1000 Hz or more. They all need the same format, which the output then has too. A sample is as long as its header says, and is refused if its file is shorter.
+- A sample's path may have `..` and links, so long as it stays inside the book's folder at every step. A full path, in book.txt or in a link, has to start with the folder's real path, or with the full path that the book was given by on the command line. A link's can also start with the working folder and the book's path as it was given. Any other way out is a mistake, even if it comes back in, as `../demo/take.wav` does. A book.txt that links out of the folder is refused with exit 2, and with the runtime's advice about package.stet.
 - Here and in a script, indentation, blank lines and lines that start with `#` are ignored. Any line ending will do: LF, CR LF, CR, or one of Unicode's others.
 
 ## The script
@@ -42,10 +42,10 @@ Each line is a time in milliseconds and an action, in order of time. The book st
 | `3000 touch 1 2 4 Yoruba` | On page 1, in sentence 2, the fourth Yoruba word is touched. These are the timeline's numbers, and the book has to have that word. |
 | `5000 close` | Every sensor goes off. This can `flicker` too. |
 
-The sensors show a page when its own is the only one on. Once they've shown it for 400 ms without a break (`--settle MS`), it's read from the top, unless she has come straight back to it. Once they haven't shown it at all for 50 ms (`--release MS`), it's dropped and goes quiet. Each wait can be from 4 to 65,535 ms, since a shorter one couldn't hide a flicker.
+The sensors show a page when its own is the only one on. Once they've shown it for 400 ms without a break (`--settle MS`), it's read from the top, unless she has come straight back to it. Once they haven't shown it at all for 50 ms (`--release MS`), it's dropped and goes quiet. Each wait can be from 4 to 65,535 ms, since a shorter one couldn't hide a flicker. A page whose worn sensor is never steady for long enough is never read, and there's no warning.
 
 ### Coming straight back
-If a page settles again at most 3,000 ms (`--keep MS`, from 0 to 65,535) after the millisecond in which it was dropped, and no other page has settled in between, the story carries on where it stopped, or from the start of a word that was cut. If the page had ended, nothing more is read. A page that's just a picture counts as another page, and each drop starts the count afresh. With `--keep 0`, every page is read from its top.
+If a page settles again at most 3,000 ms (`--keep MS`, from 0 to 65,535) after the millisecond in which it was dropped, and no other page has settled in between, the story carries on where it stopped, or from the start of a word that was cut. If the page had ended, nothing more is read. A page that's just a picture counts as another page, and each drop starts the count afresh. The settling time counts too, so with a `--keep` below `--settle`, such as 0, every page is read from its top, with no warning.
 
 A switch while she's away moves her place to the start of the matching sentence, as it would on an open page, even one that had ended. A run doesn't wait for a page that might come back.
 
@@ -75,7 +75,7 @@ The frames are exact positions in the sound, and `off_frame` is the first dark o
 
 The exit code is 1 for a mistake in the book or the script, 2 for a wrong option or a file that can't be read, and 3 if the output can't be written.
 
-If standard error goes to the script, book.txt or a sample, by any name, the run exits 2, saves nothing and **prints nothing at all,** even if there's a mistake as well. Only a wrong option is still reported there. A file that's refused for being outside the book's folder isn't an input, so it isn't protected, and NOTES.md has two rare cases with a sample that the run never reaches. Nothing can save a file that the shell's `>` or `2>` has already emptied.
+A run is refused if standard output or standard error goes to the `--sound` file or to an input. A terminal, a pipe or /dev/null can be shared, and the two streams can share a file. If standard error goes to the script, book.txt or a sample, by any name, the run exits 2, saves nothing and **prints nothing at all,** even if there's a mistake as well. Only a wrong option is still reported there. A file that's refused for being outside the book's folder isn't an input, so it isn't protected, and NOTES.md has two rare cases with a sample that the run never reaches. Nothing can save a file that the shell's `>` or `2>` has already emptied.
 
 ## What's proved
 These hold for every book, script and choice of options, however large the book or long the run. They start from the book and the script as they were read, and end at the bytes that are handed over to be saved or printed. Reading and saving are only tested. A frame is one instant of sound, and a page is open from when it settles until it's dropped or another settles.
