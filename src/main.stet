@@ -5,8 +5,8 @@ import bytes
 import cli
 import io
 import system
-import ./aside
 import ./book { Book }
+import ./command_line { Options }
 import ./cues { Tables }
 import ./device { Device }
 import ./lines { Mistake }
@@ -17,32 +17,6 @@ import ./script
 import ./sensors
 import ./session { Session }
 import ./simulation { Performance, is_whole_run }
-
-// This has the range of a sensors.Wait, but for a u16, cli would tell the user that 0 is allowed.
-type Milliseconds = Int where 4 <= it <= 65_535
-
-type KeepTime = Int where 0 <= it <= 65_535
-
-// Plays a bilingual sound book as a child turns its pages, and prints a timeline of lit words.
-data Options {
-  folder: cli.File,            // a folder with book.txt and its samples
-  script_file: cli.File,       // the page turns, language switches and touches
-  sound: cli.File,             // the WAV file to write
-  settle: Milliseconds = 400,  // how long a page has to lie still before it's read
-  release: Milliseconds = 50,  // how long a page has to be gone before it goes quiet
-  pause: aside.Pause = 500,    // how long the story waits after a touched word
-  keep: KeepTime = 3000,       // how long a page's place is kept once it goes quiet
-}
-
-Options is cli.Cli {
-  folder as "BOOK",
-  script_file as "SCRIPT",
-  sound as "--sound FILE",
-  settle as "--settle MS",
-  release as "--release MS",
-  pause as "--pause MS",
-  keep as "--keep MS"
-}
 
 // A case holds the message for the user, unless printing one would damage an input.
 type Failure = mistake(Text) | bad_path(Text) | write_failed(Text) | messages_go_to_input
@@ -56,8 +30,6 @@ type Files { output: io.Stat?, error: io.Stat?, inputs: List<Input> = [] }
 fn mistake_in(file: Str, mistake: Mistake) -> Failure {
   :mistake("{file}:{mistake.line_number}: {mistake.message}")
 }
-
-fn book_path(options: Options) -> Path { "{options.folder.path()}/book.txt" }
 
 fn is_same(first: io.Stat?, second: io.Stat?) -> Bool {
   first is some(one) and second is some(other) and one.is_same_file(other)
@@ -87,9 +59,9 @@ fn is_standard_error_an_input(options: Options) -> Bool {
   if is_same(regular_file(options.script_file.path()), error) { return true }
 
   // A pipe can only be read once, so that's left for the run, as is reporting a failure.
-  book_file = regular_file(book_path(options)) else return false
+  book_file = regular_file(options.book_path()) else return false
   if is_same(book_file, error) { return true }
-  text = io.read(book_path(options)) catch _ { return false }
+  text = io.read(options.book_path()) catch _ { return false }
   manuscript.sample_names(text.utf8_lossy()).any(sample => {
     is_same(regular_file(samples.find(options.folder.path(), sample)), error) catch _ { false }
   })
@@ -133,12 +105,12 @@ fn read_text(path: Path, name: Str, options: Options, edit own: Files) -> Text f
 
 fn read_book(options: Options, edit own: Files) -> Book fails Failure {
   claim before read_input(path, _, _) {
-    path == book_path(options) or samples.find(options.folder.path(), _) returned path
+    path == options.book_path() or samples.find(options.folder.path(), _) returned path
   }
 
   folder = options.folder.path()
   name = "{options.folder.text().trim_suffix("/")}/book.txt"
-  text = read_text(book_path(options), name, options, edit own)
+  text = read_text(options.book_path(), name, options, edit own)
   manuscript.parse(text, sample => {
     path = samples.find(folder, sample) catch e {
       fail match e {
@@ -276,12 +248,7 @@ fn run(options: Options) fails Failure {
   source = read_book(options, edit own)
   events = read_script(options, source, edit own)
   tables = Tables(source.pages)
-  timing = sensors.Timing {
-    settle_ms: u16(options.settle),
-    release_ms: u16(options.release),
-    keep_ms: u16(options.keep),
-  }
-
+  timing = options.timing()
   performance = simulation.run(tables, source.format, timing, options.pause, events) catch _ {
     fail :mistake("the narration lasts longer than a WAV file can")
   }
@@ -300,18 +267,6 @@ fn report_error(exit_code: u8, message: Str) -> u8 {
   io.report(exit_code, "talking-book: {system.unquoted_line(message)}")
 }
 
-// By itself, cli leaves out the range of a time if the value is huge or isn't a whole number.
-fn with_wait_range(problem: cli.Error) -> cli.Error {
-  if problem.reason is not :invalid | :bad_number { return problem }
-  shortest = match problem.name.unquoted() {
-    "--settle" | "--release" => 4
-    "--pause" | "--keep" => 0
-    else => return problem
-  }
-
-  cli.invalid("talking-book", "{problem.name} must be {shortest} to 65535")
-}
-
 fn main() -> u8 {
   claim never uses files except [is_standard_error_an_input, run]
   claim never uses Console except [cli.read, cli.report, run]
@@ -322,7 +277,7 @@ fn main() -> u8 {
   claim before run(given) { is_standard_error_an_input(given) returned false }
   claim before report_error(_, _) { is_standard_error_an_input returned false }
 
-  options = cli.read<Options>("talking-book") catch e { return cli.report(with_wait_range(e)) }
+  options = command_line.read() catch e { return cli.report(e) }
   if is_standard_error_an_input(options) { return 2 }
   run(options) catch failure {
     return match failure {

@@ -4,8 +4,10 @@
 // The page that the sensors show, or none if the book is shut or a leaf is in the air.
 pub type Reading = Size?
 
-// In milliseconds. A wait has to outlast one swing of a flicker, or it couldn't hide it.
-pub type Wait = u16 where it >= 4
+// A wait has to outlast one swing of a flicker, or it couldn't hide it.
+pub const min_wait_ms = 4
+
+pub type Wait = u16 where it >= min_wait_ms
 
 pub data Timing {
   settle_ms: Wait,   // A page is read once it has shown for this long without a break.
