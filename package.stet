@@ -5,4 +5,4 @@ limits src/main.stet
   may read args, /dev/stdout, /dev/stderr
   may edit $--sound
   only src/main may use files except files.read
-  only src/main, src/guard, src/samples may use files.read
+  only src/main, src/guard, src/reading, src/samples may use files.read
