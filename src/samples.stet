@@ -3,6 +3,8 @@
 //
 // The runtime wouldn't follow a link out either, but it prints advice about package.stet when it's
 // asked to. So does file_details.resolve_inside, which is why links are followed here.
+part full_paths
+
 import file_details
 import io
 import system
@@ -19,7 +21,7 @@ pub fn find(folder: Path, sample: Str) -> Path fails Problem | io.Error {
   claim if succeeds { Path.resolve_inside(folder, _) returned result }
 
   names = if sample.starts_with("/") {
-    names_below(folder, sample) else fail Problem.leaves
+    names_of_full_path(folder, sample) else fail Problem.leaves
   } else {
     names_in(sample)
   }
@@ -31,7 +33,9 @@ pub fn find(folder: Path, sample: Str) -> Path fails Problem | io.Error {
   inside(folder, reached)
 }
 
-// Returns the names, from the top of the folder, of the place that these lead to.
+// Walks from the top of the folder, and returns the names of the place that these lead to. `..`
+// takes a name off what's been reached, and a link gives way to its target. So if `down` links to
+// takes/deep, then down/../a.wav leads to takes/a.wav.
 fn follow(folder: Path, names: [Text]) -> List<Text> fails Problem | io.Error {
   var ahead = names.reversed(), reached = List<Text>(), links = 0
   while ahead.pop() is some(name) {
@@ -52,10 +56,10 @@ fn follow(folder: Path, names: [Text]) -> List<Text> fails Problem | io.Error {
     if links > max_links { fail io.error(path, :invalid) }
     target = system.decode_file_name(file_details.link_target(path))
     if target.starts_with("/") {
-      reached.clear()
-      ahead.append(names_of_full_link(folder, path, target).reversed())
+      reached.clear()  // A full target starts again from the top.
+      ahead.append(names_of_link_target(folder, path, target).reversed())
     } else {
-      _ = reached.pop()
+      _ = reached.pop()  // Any other starts from the folder that the link is in.
       ahead.append(names_in(target).reversed())
     }
   }
@@ -67,44 +71,7 @@ fn inside(folder: Path, names: [Text]) -> Path fails Problem {
   folder.resolve_inside("./{names.join("/")}") catch _ { fail :bad_name }
 }
 
+// Skips empty names and `.` wherever they are, so take.wav/ is take.wav.
 fn names_in(path: Str) -> List<Text> {
   path.split('/').filter(name => name is not "" | ".").map(name => copy name)
-}
-
-// Returns the rest of a full path that starts with the folder's own, as it is or as it was given.
-fn names_below(folder: Path, full_path: Str) -> List<Text>? fails io.Error {
-  names = names_in(full_path)
-  for start in [io.real_path(folder), folder.display()] {
-    top = names_in(start)
-    if start.starts_with("/") and names.first_items(top.size) == top {
-      if names.get(top.size) != ".." { return names[top.size..] }
-    }
-  }
-
-  none
-}
-
-// Returns the names, from the top of the folder, for a link whose target is a full path.
-fn names_of_full_link(folder: Path, link: Path, target: Str) -> List<Text>
-    fails Problem | io.Error {
-  if names_below(folder, target) is some(names) { return names }
-  if not may_go_through_given_name(folder, target) { fail Problem.leaves }
-
-  real_path = io.real_path(link) catch io.Error { reason: :denied, .. } { fail Problem.leaves }
-  names_below(folder, real_path) else fail Problem.leaves
-}
-
-// A link can also start with the working folder and then the book's relative path. The limits hide
-// the working folder, so only the runtime can tell. It's asked as seldom as it can be.
-fn may_go_through_given_name(folder: Path, target: Str) -> Bool fails io.Error {
-  given = names_in(folder.display())
-  if folder.display().starts_with("/") or given.is_empty() { return false }
-
-  // With no link or `..` on the way, that would be the folder's real path.
-  if given.size == 1 and folder.name() is not none and io.stat_no_follow(folder)?.kind == :folder {
-    return false
-  }
-
-  (_, rest) = "/{names_in(target).join("/")}/".cut_text("/{given.join("/")}/")
-  rest is some(below) and not below.starts_with("../")
 }
