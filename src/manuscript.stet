@@ -30,13 +30,23 @@ pub fn parse<E>(text: Str, load: fn(Str) -> SampleFile fails E) -> Book fails Mi
   Book { languages, pages, format, sound: take parser.samples.sound }
 }
 
-// Returns the file that each `sample` line names, whatever mistakes the book has.
+// Returns the file that each `sample` line names, whatever mistakes the book has. This has to find
+// every file that `parse` would load, or a message could be printed into one. So both take the line
+// apart by `sample_language`.
 pub fn sample_names(text: Str) -> Set<Text> {
   var lines = Lines(text), names = Set<Text>()
   loop {
     var line = lines.next() else return names
-    if line.accept("sample") and not line.word().is_empty() { names.add(line.rest) }
+    if sample_language(edit line) is not none { names.add(line.rest) }
   }
+}
+
+// Reads the start of a line such as "sample English take 1.wav", and leaves the file as the rest of
+// it. Returns none for any other kind of line, or if there's no file.
+fn sample_language(edit line: Line) -> Text? {
+  if not line.accept("sample") { return none }
+  language = line.word()
+  if line.rest.is_empty() { none } else { language }
 }
 
 fn parse_languages(edit line: Line) -> Languages {
@@ -77,9 +87,8 @@ fn Parser.recording<E>(
 ) -> Recording {
   name: Text = @languages.name(language)
   var line = @lines.next() else fail heading.mistake("the sentence has no {name} sample")
-  if not line.accept("sample") or not is_same_name(line.word(), name) or line.rest.is_empty() {
-    fail line.mistake("expected \"sample {name}\" and a file")
-  }
+  is_expected = sample_language(edit line) is some(given) and is_same_name(given, name)
+  if not is_expected { fail line.mistake("expected \"sample {name}\" and a file") }
 
   var recording = @samples.named_by(line, load)
   format = @samples.format else panic("the first sample sets the format")

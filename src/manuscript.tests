@@ -180,9 +180,28 @@ test "mistakes in a word's timing" {
   expect mistake_after("morning", "a\tb") == "6: the word has a tab or a control character in it"
 }
 
-test "a damaged book is read or refused, without a panic" (position: u16, byte: u8?) {
+// Changes one byte of the small book, or cuts it short there.
+fn damaged_book(position: u16, byte: u8?) -> Text {
   var text = copy small_book_text.bytes
   index = Int(position) % text.size
   if byte is some(new_byte) { text[index] = new_byte } else { text.truncate(index) }
-  _ = mistake_in(text.utf8_lossy())
+  text.utf8_lossy()
+}
+
+test "a damaged book is read or refused, without a panic" (position: u16, byte: u8?) {
+  _ = mistake_in(damaged_book(position, byte))
+}
+
+test "every sample that a damaged book loads is among its samples' names" (
+  position: u16,
+  byte: u8?,
+) {
+  text = damaged_book(position, byte)
+  var loaded = Set<Text>()
+  _ = parse_book(text, name => {
+    loaded.add(name)
+    sample_file(name)
+  }) catch _ {}
+
+  expect sample_names(text).has_all(loaded)
 }
