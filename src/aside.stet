@@ -1,13 +1,11 @@
 // Says a word that the child has touched, and keeps the pause after it. The story waits meanwhile.
 import ./book { Page, Spot, has_spot, recording_at, word_at }
 import ./cues { Tables }
-import ./narrator { Burst, is_in_step }
+import ./narrator { is_in_step }
+import ./speaker { Burst, Playback }
 
 // The silence between a touched word and the story, in milliseconds.
 pub type Pause = Int where 0 <= it <= 65_535
-
-// What the speaker is given next.
-pub type Output = sound(Burst) | pause(frames: Size)
 
 pub type Aside {
   pub readonly spot: Spot? = none,
@@ -46,7 +44,7 @@ pub fn Aside.stop(edit self) {
 }
 
 // Returns up to `max_frames` of the word or the pause, or none once both are over.
-pub fn Aside.play(edit self, tables: Tables, max_frames: Size) -> Output? {
+pub fn Aside.play(edit self, tables: Tables, max_frames: Size) -> Playback? {
   require max_frames > 0
   proved require tables.pages == @pages
   claim @pages == old @pages and @spot == old @spot

@@ -7,8 +7,8 @@ const tortoise = Spot { place: book.Place { page: 0, sentence: 1, language: :sec
 fn rest_of(edit aside: Aside, max_burst: Size = 100) -> Text {
   source = small_book()
   var sound = List<u8>()
-  while aside.play(Tables(source.pages), max_burst) is some(output) {
-    match output {
+  while aside.play(Tables(source.pages), max_burst) is some(playback) {
+    match playback {
       :sound(burst) => sound.extend(source.sound[burst.address..][..burst.frames])
       :pause(frames) => sound.grow_by(frames, '-')
     }

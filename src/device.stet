@@ -1,9 +1,10 @@
 // The book's firmware. A Device is all of its working memory, and the cue tables are its ROM.
-import ./aside { Aside, Output }
+import ./aside { Aside }
 import ./book { Language, Spot, has_spot }
 import ./cues { Tables }
 import ./narrator { Narrator, is_in_step }
 import ./sensors { Debouncer, Reading, Timing, has_settled, is_gone, is_stopped_on }
+import ./speaker { Playback }
 
 pub type Device {
   pub readonly debouncer: Debouncer,
@@ -63,6 +64,9 @@ pub fn Device.poll(edit self, tables: Tables, reading: Reading, language: Langua
   was_open = @debouncer.page
   @debouncer.poll(reading)
   page = if @debouncer.is_keeping_place() { @narrator.page } else { @debouncer.page }
+
+  // A touched word and its pause have to carry on unless a page has opened or been dropped, a kept
+  // place has run out, or the switch has moved. In most polls none of those has happened.
   if @debouncer.page == was_open and page == @narrator.page and language == @narrator.language {
     return
   }
@@ -87,7 +91,7 @@ pub fn Device.touch(edit self, tables: Tables, spot: Spot) -> Bool {
 }
 
 // Runs when the speaker has room for more sound. Returns none if there's nothing left to play.
-pub fn Device.play(edit self, tables: Tables, max_frames: Size) -> Output? {
+pub fn Device.play(edit self, tables: Tables, max_frames: Size) -> Playback? {
   require max_frames > 0
   proved require tables.pages == @narrator.pages
   claim never allocates
@@ -112,7 +116,7 @@ pub fn Device.play(edit self, tables: Tables, max_frames: Size) -> Output? {
   }
 
   if @debouncer.page is none { return none }
-  if @aside.play(tables, max_frames) is some(output) { return output }
+  if @aside.play(tables, max_frames) is some(playback) { return playback }
   :sound(try @narrator.play(tables, max_frames))
 }
 

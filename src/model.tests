@@ -18,7 +18,7 @@ type Pause = Int where 0 <= it <= 5
 type Keep = Int where 0 <= it <= 20
 type PageIndex = Int where 0 <= it <= 2
 
-// Each word is the pause before it and its length, in milliseconds.
+// Each word is the gap before it and its length, in milliseconds.
 data Speech { words: Words, tail: Gap }
 type Words = List<(Gap, Length)> where it.size <= 3
 type Sentences = List<[Speech; 2]> where it.size <= 3

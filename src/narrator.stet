@@ -3,14 +3,7 @@
 // One position, counted in frames, drives both the sound and the lights, so they can't drift apart.
 import ./book { Language, Page, Place, Recording, has_place, recording_at }
 import ./cues { Tables }
-
-// A run of frames for the speaker to fetch, during which the lights don't change.
-pub data Burst {
-  place: Place,
-  address: Size,  // In the book's sound.
-  frames: Size,
-  lit_word: Size?,
-}
+import ./speaker { Burst }
 
 pub type Narrator {
   pub readonly language: Language = :first,

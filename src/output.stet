@@ -1,7 +1,7 @@
 // Writes a performance as a WAV file and as a timeline, a piece at a time.
 import ./book { Book, has_place, recording_at }
-import ./narrator { Burst }
 import ./simulation { Passage, Performance, end_of }
+import ./speaker { Burst }
 import ./wav
 
 const timeline_heading =
@@ -30,8 +30,8 @@ spec fn sound_of(source: Book, passages: [Passage], count: Int) -> [u8] {
   decreases max(count, 0)
 
   passage = passages.get(count - 1) else return []
-  pause = silence_of(source.format, passage.at - end_of(passages, count - 1))
-  sound_of(source, passages, count - 1) + pause + frames_of(source, passage.burst)
+  silence = silence_of(source.format, passage.at - end_of(passages, count - 1))
+  sound_of(source, passages, count - 1) + silence + frames_of(source, passage.burst)
 }
 
 pub fn write_sound<E>(source: Book, performance: Performance, add: fn([u8]) fails E) -> Written {

@@ -4,12 +4,12 @@ import ./helpers { one_per_ms, parse_book, small_book, wav_file }
 import ./script
 import ./sensors { Timing }
 
-// A pause, and then the start of "Ìjàpá", with silence before and after.
+// A gap between words, and then the start of "Ìjàpá", with silence before and after.
 fn cut_off_word() -> Performance {
   place = book.Place { page: 0, sentence: 1, language: :second }
-  pause = Passage { at: 5000, burst: Burst { place, address: 14, frames: 1, lit_word: none } }
+  gap = Passage { at: 5000, burst: Burst { place, address: 14, frames: 1, lit_word: none } }
   word = Passage { at: 5001, burst: Burst { place, address: 15, frames: 2, lit_word: 0 } }
-  Performance { passages: [pause, word], frames: 5005 }
+  Performance { passages: [gap, word], frames: 5005 }
 }
 
 test "the sound has silence wherever nothing plays" {

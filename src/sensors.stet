@@ -32,7 +32,7 @@ pub type Debouncer {
 
   claim if @page is none { @closed_ms <= @timing.keep_ms + 1 } else { @closed_ms == 0 }
 
-  // The other two counters are exact.
+  // `steady_ms` and `away_ms` are just what the readings say.
   claim (@steady_ms == 0) == @readings.is_empty()
   claim @steady_ms <= @timing.settle_ms and held(@readings, @latest, @steady_ms, @readings.size)
   claim if @steady_ms < @timing.settle_ms and @steady_ms < @readings.size {

@@ -244,7 +244,7 @@ pub spec fn Session.is_idle(self, frame: Int) -> Bool {
   @place_at(frame).is_finished(@pages) and not @is_saying_word(frame)
 }
 
-// Whether the script is over, the sensors have settled and the book has nothing left to play.
+// Whether the script is over, the sensors are at rest and the book has nothing left to play.
 pub spec fn Session.is_over(self, frame: Int) -> Bool {
   ms = @ms_of(frame)
   @is_idle(frame)

@@ -1,15 +1,16 @@
 // Runs the firmware against a script, a millisecond at a time, and logs what it plays.
 part proofs/simulation
 
-import ./aside { Output, Pause }
+import ./aside { Pause }
 import ./board { Board }
 import ./book { Page, Place, has_place, recording_at }
 import ./cues { Tables }
 import ./device { Device }
-import ./narrator { Burst, Narrator, is_in_step }
+import ./narrator { Narrator, is_in_step }
 import ./script { Event, Touch, is_playable }
 import ./sensors { Reading, Timing }
 import ./session { Bookmark, Interruption, Session }
+import ./speaker { Burst, Playback }
 import ./wav
 
 // A burst, and the frame of the output at which it starts.
@@ -43,8 +44,8 @@ spec fn are_in_step(pages: [Page], passages: [Passage]) -> Bool {
 
 // Whether these passages, with silence around them, are the first `frames` frames of a session.
 spec fn is_heard_in(session: Session, passages: [Passage], frames: Int) -> Bool {
-  is_pause(session, end_of(passages, passages.size), frames) and every i, passage in passages {
-    is_pause(session, end_of(passages, i), passage.at) and is_played(session, passage)
+  is_silence(session, end_of(passages, passages.size), frames) and every i, passage in passages {
+    is_silence(session, end_of(passages, i), passage.at) and is_played(session, passage)
   }
 }
 
@@ -57,7 +58,7 @@ pub spec fn end_of(passages: [Passage], count: Int) -> Int {
   }
 }
 
-spec fn is_pause(session: Session, start: Int, end: Int) -> Bool {
+spec fn is_silence(session: Session, start: Int, end: Int) -> Bool {
   start <= end and every frame in start..end { session.is_silent(frame) }
 }
 
@@ -119,7 +120,7 @@ spec fn is_ready_for(device: Device, session: Session, frame: Int) -> Bool {
   is_at(device, session, session.place_at(frame), session.interruption(frame), frame)
 }
 
-// Runs until the script is over, the sensors have settled and the book has nothing left to play.
+// Runs until the script is over, the sensors are at rest and the book has nothing left to play.
 pub fn run(
   tables: Tables,
   format: wav.Format,
@@ -174,17 +175,19 @@ pub fn run(
     frame = play_until(edit device, tables, edit passages, frame, next_poll, proof_only(session))
 
     is_idle = frame < next_poll
-    has_settled = board.is_steady(now_ms) and device.debouncer.page == reading
+
+    // The sensors have stopped moving, and the device has caught up with what they show.
+    is_at_rest = board.is_steady(now_ms) and device.debouncer.page == reading
 
     // These steps only make the proof quicker.
     prove (applied == events.size) == every event in events { event.at_ms <= now_ms }
     prove session.page_at(now_ms) == device.debouncer.page and session.reading_at(now_ms) == reading
     prove goes_on_until(session, frame)
     prove if is_idle {
-      session.is_over(frame) == (applied == events.size and has_settled)
+      session.is_over(frame) == (applied == events.size and is_at_rest)
     }
 
-    if applied == events.size and has_settled and is_idle {
+    if applied == events.size and is_at_rest and is_idle {
       return Performance { passages, frames: frame, ignored }
     }
 
@@ -244,7 +247,7 @@ fn play_until(
   claim device.narrator.pages == tables.pages and identical(device.debouncer, old device.debouncer)
   claim device.pause_frames == old device.pause_frames and has_reached(device, session, next_poll)
   claim are_in_step(tables.pages, passages) and is_heard_in(session, passages, result)
-  claim start <= result <= next_poll and is_pause(session, result, next_poll)
+  claim start <= result <= next_poll and is_silence(session, result, next_poll)
   claim every frame in start..next_poll { session.is_idle(frame) == (frame >= result) }
 
   var end = start
@@ -278,7 +281,7 @@ fn play_from(
   start: Size,
   next_poll: Size,
   session: ProofOnly<Session>,
-) -> Output? {
+) -> Playback? {
   proved require device.narrator.pages == tables.pages and session.pages == tables.pages
   proved require is_one_millisecond(session, start, next_poll)
     and is_ready_for(device, session, start)
@@ -297,14 +300,14 @@ fn play_from(
   claim if result is some(:sound(burst)) {
     is_in_step(tables.pages, burst) and is_played(session, Passage { at: start, burst })
   } else {
-    is_pause(session, start, end)
+    is_silence(session, start, end)
   }
 
   proof finishes_with_its_bookmark(device.narrator)
   spec is_aside = device.aside.word_left > 0 or device.aside.pause_left > 0
-  output = device.play(tables, next_poll - start)
+  playback = device.play(tables, next_poll - start)
   proof {
-    match output {
+    match playback {
       some(:sound(burst)) => if is_aside {
         stays_put(session, start, start + burst.frames)
       } else {
@@ -317,7 +320,7 @@ fn play_from(
     }
   }
 
-  output
+  playback
 }
 
 spec fn is_one_millisecond(session: Session, start: Int, end: Int) -> Bool {

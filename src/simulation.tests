@@ -48,7 +48,7 @@ test "switching back and forth restarts the sentence each time" {
   expect heard("0 turn 1\n11 language Yoruba\n13 language English") == "...abcdefghGHghij"
 }
 
-test "there's one passage for each word and each pause" {
+test "there's one passage for each word and each gap" {
   expect perform("0 turn 1").passages.map(passage => (passage.at, passage.burst.lit_word else -1))
     == [(3, -1), (4, 0), (6, 1), (8, -1), (9, 0)]
 }
