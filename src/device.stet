@@ -124,6 +124,10 @@ pub fn Device.play(edit self, tables: Tables, max_frames: Size) -> Playback? {
 // a page is being read, the next sound is the very start of the matching sentence. The sensors may
 // show anything in that poll, as they do in a flicker or the release time. A touched word or its
 // pause may be under way. Only if the page is left in that same poll is it not heard again.
+//
+// rules.no_match_is_skipped only covers a Device that's driven as the simulator drives it, with
+// just a millisecond's frames played after each poll. This covers one in any state, so it also
+// holds for a real speaker that runs ahead or falls behind.
 pub fn switch_resumes_at_match(
   edit device: Device,
   tables: Tables,

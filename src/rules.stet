@@ -52,33 +52,6 @@ pub proof fn a_flicker_starts_and_stops_nothing(session: Session, events: [Event
   ignores_later_readings(session.readings(ms), session.readings(ms + 1), session.timing, ms)
 }
 
-// After a switch, the very next frame starts the match of the last sentence that was heard, even if
-// the page had ended, and whatever the sensors did while it stayed open. That's if no touch has
-// counted since.
-pub proof fn a_switch_resumes_at_the_match(
-  session: Session,
-  last: Int,
-  place: Place,
-  offset: Int,
-  frame: Int,
-) {
-  require 0 <= last < frame
-    and has_place(session.pages, place)
-    and session.narrates(last, place, offset)
-  require every between in last + 1..frame { session.is_silent(between) }
-  require every since in last..=frame { session.page_at(session.ms_of(since)) == place.page }
-  require is_untouched(session, last + 1, frame)
-
-  spec language = session.language_at(session.ms_of(frame))
-
-  require language != place.language
-
-  claim session.narrates(frame, Place { ..place, language }, 0)
-
-  silence_keeps_the_place(session, last, place, offset, frame)
-  interruption_lasts(session, last, frame)
-}
-
 // A page that opens afresh at frame `start` and is left alone is read once from its top, in order
 // and with no gaps. So what's heard depends only on the time since then.
 pub proof fn an_open_page_is_read_once(session: Session, top: Place, start: Int, frame: Int) {
@@ -228,8 +201,8 @@ pub proof fn no_beginning_is_skipped(
 }
 
 // A switch at frame `switched` goes to the match of the last sentence that the story was in,
-// whatever has been touched since, and even if her place is only being kept. It ends any word or
-// pause, so on an open page only a new touch can delay that sentence.
+// whatever has been touched since, and even if the page had ended or her place is only being kept.
+// It ends any word or pause, so on an open page only a new touch can delay that sentence.
 pub proof fn no_match_is_skipped(
   session: Session,
   last: Int,

@@ -80,29 +80,6 @@ proof fn waiting_keeps_the_sentence(session: Session, place: Place, last: Int, f
   if frame > last + 1 { waiting_keeps_the_sentence(session, place, last, frame - 1) }
 }
 
-// While a page stays open and silent, its bookmark stays on the last frame that was heard.
-proof fn silence_keeps_the_place(
-  session: Session,
-  last: Int,
-  place: Place,
-  offset: Int,
-  frame: Int,
-) {
-  require 0 <= last < frame
-    and has_place(session.pages, place)
-    and session.narrates(last, place, offset)
-  require every between in last + 1..frame { session.is_silent(between) }
-  require every since in last..frame { session.page_at(session.ms_of(since)) == place.page }
-  require is_untouched(session, last + 1, frame - 1)
-  claim session.bookmark(frame) == session.bookmark(last + 1)
-  decreases frame - last
-
-  if frame > last + 1 {
-    silence_keeps_the_place(session, last, place, offset, frame - 1)
-    interruption_lasts(session, last, frame - 1)
-  }
-}
-
 // The bookmark is as many frames into the page as have gone by since it opened, or at its end.
 proof fn keeps_time(session: Session, top: Place, start: Int, frame: Int) {
   require is_left_alone(session, top, start, frame)
