@@ -8,20 +8,32 @@ import ./wav
 
 const play = "story turns --sound out.wav"
 
-fn with_book(scene: fn()) {
-  files: List<(Str, [u8])> = [
-    ("story/book.txt", small_book_text),
-    ("turns", "0 turn 2\n399 turn 1\n805 language Yoruba"),
-    ("other", "0 turn 4"),
-  ]
-  scenarios.run(main, autostart: false, files: files, () => {
-    for name in "abcdef ABCD ghij GHIJKL mno MNO xyz XY".words() {
-      write_file("story/{name}", wav_file(one_per_ms, name))
-    }
+// What's in a book's folder.
+data BookFiles { text: Text, samples: List<(Text, List<u8>)> }
 
+fn BookFiles.replace(self, part: Str, replacement: Str) -> BookFiles {
+  BookFiles { ..self, text: @text.replace(part, replacement) }
+}
+
+// Runs a scene on a machine that has the book in story/, and the script in turns.
+fn with_book(book: BookFiles, turns: Str, scene: fn()) {
+  files: List<(Str, [u8])> = [("story/book.txt", book.text), ("turns", turns)]
+  scenarios.run(main, autostart: false, files: files, () => {
+    for (name, contents) in book.samples { write_file("story/{name}", contents) }
     scene()
   })
 }
+
+fn small_book_files() -> BookFiles {
+  names = "abcdef ABCD ghij GHIJKL mno MNO xyz XY".words()
+  BookFiles {
+    text: small_book_text,
+    samples: names.map(name => (copy name, wav_file(one_per_ms, name))),
+  }
+}
+
+// For the small book. She flips past page 2, stops on page 1 and switches in its second sentence.
+const flip_and_switch = "0 turn 2\n399 turn 1\n805 language Yoruba"
 
 fn after_silence(ms: Size, sound: [u8]) -> List<u8> {
   wav_file(one_per_ms, concat([List.filled(ms, u8(128)), sound]))
@@ -32,7 +44,7 @@ fn refusal(exit_code: Int, message: Str) -> CommandResult {
 }
 
 test "a child flips past a page, stops on another and switches language" with scenarios {
-  with_book(() => {
+  with_book(small_book_files(), flip_and_switch, () => {
     outcome = run_command(play)
     expect outcome.exit_code == 0
     expect outcome.stdout.replace("\t", " ") == """
@@ -49,32 +61,28 @@ test "a child flips past a page, stops on another and switches language" with sc
 }
 
 test "a script with an old Mac's line endings is played like any other" with scenarios {
-  with_book(() => {
-    write_file("turns", "# She opens the book.\r0 turn 2\r")
+  with_book(small_book_files(), "# She opens the book.\r0 turn 2\r", () => {
     expect run_command("{play} --settle 4").exit_code == 0
     expect read_file_bytes("out.wav") == after_silence(3, "mno")
   })
 }
 
 test "a script can name Yorùbá, though its accents were typed another way" with scenarios {
-  with_book(() => {
-    write_file("story/book.txt", small_book_text.replace("Yoruba", "Yor\u{f9}b\u{e1}"))
-    write_file("turns", "0 language Yoru\u{300}ba\u{301}\n0 turn 2")
+  book = small_book_files().replace("Yoruba", "Yor\u{f9}b\u{e1}")
+  with_book(book, "0 language Yoru\u{300}ba\u{301}\n0 turn 2", () => {
     expect run_command("{play} --settle 4").exit_code == 0
     expect read_file_bytes("out.wav") == after_silence(3, "MNO")
   })
 }
 
 test "a refrain's sound is counted once, though it's named with and without ./" with scenarios {
-  with_book(() => {
-    write_file("story/book.txt", small_book_text.replace("xyz", "./mno"))
+  with_book(small_book_files().replace("xyz", "./mno"), flip_and_switch, () => {
     expect run_command(play).stderr.starts_with("The book needs 28 bytes of sound")
   })
 }
 
 test "the two waits can be set" with scenarios {
-  with_book(() => {
-    write_file("turns", "0 turn 1\n5 close")
+  with_book(small_book_files(), "0 turn 1\n5 close", () => {
     expect run_command("{play} --settle 4 --release 5").exit_code == 0
     expect read_file_bytes("out.wav") == after_silence(3, "abcdef")
   })
@@ -82,6 +90,8 @@ test "the two waits can be set" with scenarios {
 
 test "a wait that's out of range is told the true range" with scenarios {
   with_book(
+    small_book_files(),
+    flip_and_switch,
     () => for option in ["--settle", "--release"] {
       help = run_command("--help").stdout.lines()
       expect help.any(line => line.contains(option) and line.contains("(4 to 65535)"))
@@ -91,14 +101,14 @@ test "a wait that's out of range is told the true range" with scenarios {
         expect run_command("{play} {option} {wait}")
           == refusal(2, "{option} must be 4 to 65535 (see --help)")
       }
-    }
+    },
   )
 }
 
 test "a wait that's huge or isn't a whole number is told the range too" with scenarios {
   option = each("--settle", "--release")
   wait = each("99999999999999999999", "-99999999999999999999", "3.5", "400ms", "long", "")
-  with_book(() => {
+  with_book(small_book_files(), flip_and_switch, () => {
     expect run_command("{play} {option}={wait}")
       == refusal(2, "{option} must be 4 to 65535 (see --help)")
     expect read_file_bytes("out.wav") is none
@@ -106,7 +116,7 @@ test "a wait that's huge or isn't a whole number is told the range too" with sce
 }
 
 test "a bad pause is refused with its own range" with scenarios {
-  with_book(() => {
+  with_book(small_book_files(), flip_and_switch, () => {
     for pause in ["-1", "65536", "99999999999999999999", "0.5", "500ms", ""] {
       expect run_command("{play} --pause={pause}")
         == refusal(2, "--pause must be 0 to 65535 (see --help)")
@@ -119,7 +129,7 @@ test "a bad pause is refused with its own range" with scenarios {
 }
 
 test "a bad time to keep a place is refused as a bad pause is" with scenarios {
-  with_book(() => {
+  with_book(small_book_files(), flip_and_switch, () => {
     for keep in ["-1", "65536", "99999999999999999999", "0.5", "500ms", ""] {
       expect run_command("{play} --keep={keep}")
         == refusal(2, "--keep must be 0 to 65535 (see --help)")
@@ -134,8 +144,7 @@ test "a bad time to keep a place is refused as a bad pause is" with scenarios {
 test "a place is kept for 3,000 ms, unless that's set" with scenarios {
   (option, ms) = each(("", 3000), ("--keep 4", 4), ("--keep 65535", 65_535))
   (late, rest) = each((0, "defghij"), (1, "abcdefghij"))
-  with_book(() => {
-    write_file("turns", "0 turn 1\n4 close\n{4 + ms + late} turn 1")
+  with_book(small_book_files(), "0 turn 1\n4 close\n{4 + ms + late} turn 1", () => {
     expect run_command("{play} --settle 4 --release 4 {option}").exit_code == 0
     expect read_file_bytes("out.wav")
       == after_silence(3, concat(["abcd", List.filled(ms + late, u8(128)), rest]))
@@ -144,8 +153,7 @@ test "a place is kept for 3,000 ms, unless that's set" with scenarios {
 
 test "the pause is 500 ms, unless it's set" with scenarios {
   (option, ms) = each(("", 500), ("--pause 0", 0), ("--pause 65535", 65_535))
-  with_book(() => {
-    write_file("turns", "0 turn 2\n400 touch 2 1 1 Yoruba")
+  with_book(small_book_files(), "0 turn 2\n400 touch 2 1 1 Yoruba", () => {
     expect run_command("{play} {option}").exit_code == 0
     expect read_file_bytes("out.wav")
       == after_silence(399, concat(["mNO", List.filled(ms, u8(128)), "mno"]))
@@ -153,8 +161,7 @@ test "the pause is 500 ms, unless it's set" with scenarios {
 }
 
 test "ignored touches are reported before the memory, if the run succeeds" with scenarios {
-  with_book(() => {
-    write_file("turns", "0 touch 4 1 1 English\n0 turn 2\n12000 touch 1 2 1 Yoruba")
+  with_book(small_book_files(), "0 touch 4 1 1 English\n0 turn 2\n12000 touch 1 2 1 Yoruba", () => {
     outcome = run_command(play)
     expect outcome.exit_code == 0
     expect outcome.stderr == """
@@ -169,18 +176,16 @@ test "ignored touches are reported before the memory, if the run succeeds" with 
 }
 
 test "a page goes quiet once it has been gone for 50 ms, and not before" with scenarios {
-  with_book(() => {
+  with_book(small_book_files(), "0 turn 4\n410 close\n459 turn 4\n500 close", () => {
     story = List.filled(200, u8('s'))
     write_file("story/xyz", wav_file(one_per_ms, story))
-    write_file("turns", "0 turn 4\n410 close\n459 turn 4\n500 close")
     expect run_command(play).exit_code == 0
     expect read_file_bytes("out.wav") == after_silence(399, story[..150])
   })
 }
 
 test "a mistake says where it is, and nothing is written" with scenarios {
-  with_book(() => {
-    write_file("turns", "0 turn 1\n5 turn 9")
+  with_book(small_book_files(), "0 turn 1\n5 turn 9", () => {
     expect run_command(play) == refusal(1, "turns:2: expected a page from 1 to 4")
     write_file("turns", [0xff, 0xfe])
     expect run_command(play) == refusal(1, "turns isn't UTF-8 text")
@@ -197,31 +202,36 @@ test "a mistake says where it is, and nothing is written" with scenarios {
 
 test "the sound never replaces an input" with scenarios {
   with_book(
+    small_book_files(),
+    flip_and_switch,
     () => for input in ["turns", "story/book.txt", "story/XY"] {
       before = read_file_bytes(input)
       expect run_command("story turns --sound ./{input}")
         == refusal(2, "--sound would overwrite ./{input}, which is an input")
       expect read_file_bytes(input) == before
-    }
+    },
   )
 }
 
 test "no timeline is printed if the sound can't be saved" with scenarios {
-  with_book(() => {
+  with_book(small_book_files(), flip_and_switch, () => {
     expect run_command("story turns --sound nowhere/out.wav")
       == refusal(3, "nowhere/out.wav: no such file or folder")
   })
 }
 
 test "whatever fails, the sound file is the old one or the new one" with scenarios {
-  with_book(() => {
+  with_book(small_book_files(), flip_and_switch, () => {
     write_file("out.wav", "an earlier run")
     check_all_or_nothing(play)
   })
 }
 
 test "two runs at once act as if one ran after the other" with scenarios {
-  with_book(() => check_concurrent(play, "story other --sound out.wav"))
+  with_book(small_book_files(), flip_and_switch, () => {
+    write_file("other", "0 turn 4")
+    check_concurrent(play, "story other --sound out.wav")
+  })
 }
 
 // The books below are at 8000 Hz. Each sample is one letter, over and over.
@@ -237,15 +247,16 @@ fn tones(stretches: [(u8, Int)]) -> List<u8> {
   wav_file(eight_per_ms, sound)
 }
 
-fn with_story(book_text: Str, turns: Str, scene: fn()) {
-  files: List<(Str, [u8])> = [("story/book.txt", book_text), ("turns", turns)]
-  scenarios.run(main, autostart: false, files: files, () => {
-    for tone in "ABCDEF".bytes {
-      write_file("story/{Char(tone)}", tones([(tone, if tone <= 'B' { 64 } else { 32 })]))
-    }
+// Takes the length in milliseconds of each sample, which are named A, B and so on after their
+// tones.
+fn book_of_tones(text: Str, lengths: [Int]) -> BookFiles {
+  var samples = List<(Text, List<u8>)>()
+  for index, ms in lengths {
+    tone = "ABCDEF".bytes[index]
+    samples.push(("{Char(tone)}", tones([(tone, ms)])))
+  }
 
-    scene()
-  })
+  BookFiles { text, samples }
 }
 
 // Takes the timeline's rows with a | for each tab.
@@ -282,7 +293,10 @@ test "dialogue's quotes are doubled, inside quotes" with scenarios {
     `429|439|3432|3512|1|1|4|English|said`,
     `439|449|3512|3592|1|1|5|English|Tortoise.`,
   ]
-  with_story(story, "0 turn 1", () => expect_outputs("", rows, [('.', 399), ('A', 64)]))
+  with_book(book_of_tones(story, [64, 64, 32]), "0 turn 1", () => expect_outputs("", rows, [
+    ('.', 399),
+    ('A', 64),
+  ]))
 }
 
 test "a language's name is quoted too, and other marks are left alone" with scenarios {
@@ -305,12 +319,12 @@ test "a language's name is quoted too, and other marks are left alone" with scen
     `424|434|3392|3472|1|1|1|"""Yoruba"""|"""Rárá!"""`,
     `434|444|3472|3552|1|1|2|"""Yoruba"""|"ni ""Ìjàpá"" wí"`,
   ]
-  with_story(story, "0 turn 1\n424 language \"Yoruba\"", () => {
+  with_book(book_of_tones(story, [64, 64, 32]), "0 turn 1\n424 language \"Yoruba\"", () => {
     expect_outputs("", rows, [('.', 399), ('A', 25), ('C', 32)])
   })
 }
 
-const three_pages = """
+const three_pages_text = """
   languages English Yoruba
   page 1
     sentence
@@ -339,12 +353,14 @@ const three_pages = """
         16 32 sùn.
   """
 
+fn three_pages() -> BookFiles { book_of_tones(three_pages_text, [64, 64, 32, 32, 32, 32]) }
+
 // In each of these, page 2 only ever shows in a flicker's swings.
 const flip_onward = "0 turn 1\n100 turn 2 flicker 20\n119 turn 3"
 const flip_back = "0 turn 1\n10 turn 2 flicker 20\n29 turn 1"
 
 test "a settling time that one swing would fill is refused" with scenarios {
-  with_story(three_pages, flip_onward, () => {
+  with_book(three_pages(), flip_onward, () => {
     expect run_command("{play} --settle 3")
       == refusal(2, "--settle must be 4 to 65535 (see --help)")
     expect read_file_bytes("out.wav") is none
@@ -352,7 +368,7 @@ test "a settling time that one swing would fill is refused" with scenarios {
 }
 
 test "a release time that one swing would fill is refused" with scenarios {
-  with_story(three_pages, flip_back, () => {
+  with_book(three_pages(), flip_back, () => {
     expect run_command("{play} --settle 4 --release 3")
       == refusal(2, "--release must be 4 to 65535 (see --help)")
     expect read_file_bytes("out.wav") is none
@@ -368,13 +384,13 @@ const first_page_rows: List<Text> = [
 test "with the shortest waits, a flicker doesn't get a page read" with scenarios {
   rows = first_page_rows
     + ["122|138|976|1104|3|1|1|English|He", "138|154|1104|1232|3|1|2|English|slept."]
-  with_story(three_pages, flip_onward, () => {
+  with_book(three_pages(), flip_onward, () => {
     expect_outputs("--settle 4 --release 4", rows, [('.', 3), ('A', 64), ('.', 55), ('E', 32)])
   })
 }
 
 test "with the shortest waits, a flicker doesn't stop a page" with scenarios {
-  with_story(three_pages, flip_back, () => {
+  with_book(three_pages(), flip_back, () => {
     expect_outputs("--settle 4 --release 4", first_page_rows, [('.', 3), ('A', 64)])
   })
 }
@@ -389,7 +405,7 @@ test "a switch wakes a finished page that's in its release time" with scenarios 
     "1399|1415|11192|11320|2|1|1|Yoruba|Ó",
     "1415|1431|11320|11448|2|1|2|Yoruba|jẹun.",
   ]
-  with_story(three_pages, "0 turn 1\n1000 turn 2\n1010 language Yoruba", () => {
+  with_book(three_pages(), "0 turn 1\n1000 turn 2\n1010 language Yoruba", () => {
     expect_outputs("", rows, [('.', 399), ('A', 64), ('.', 547), ('B', 39), ('.', 350), ('D', 32)])
   })
 }
@@ -403,10 +419,13 @@ test "a long sentence has a row for each word, and nothing else" with scenarios 
   }
 
   story.add("sample Yoruba C\n0 10 Ìjàpá\n")
-  with_story(story, "0 turn 1", () => expect_outputs("", rows, [('.', 399), ('A', 64)]))
+  with_book(book_of_tones(story, [64, 64, 32]), "0 turn 1", () => expect_outputs("", rows, [
+    ('.', 399),
+    ('A', 64),
+  ]))
 }
 
-const hungry_tortoise = """
+const hungry_tortoise_text = """
   languages English Yoruba
   page 1
     sentence
@@ -438,15 +457,8 @@ const hungry_tortoise = """
   page 3
   """
 
-fn with_touches(turns: [Text], scene: fn()) {
-  with_story(hungry_tortoise, turns.join("\n"), () => {
-    for index, ms in [352, 256, 352, 352, 256, 224] {
-      tone = "ABCDEF".bytes[index]
-      write_file("story/{Char(tone)}", tones([(tone, ms)]))
-    }
-
-    scene()
-  })
+fn hungry_tortoise() -> BookFiles {
+  book_of_tones(hungry_tortoise_text, [352, 256, 352, 352, 256, 224])
 }
 
 test "a word that a touch cuts is read again, after the touched word and the pause" with scenarios {
@@ -461,7 +473,7 @@ test "a word that a touch cuts is read again, after the touched word and the pau
     "1441|1501|11528|12008|1|2|2|English|is",
     "1521|1661|12168|13288|1|2|3|English|hungry.",
   ]
-  with_touches(turns, () => {
+  with_book(hungry_tortoise(), turns.join("\n"), () => {
     expect_outputs("", rows, [
       ('.', 399),
       ('A', 130),
@@ -493,7 +505,7 @@ test "a touch can cut into a touched word or its pause, and a gap between words 
     "1281|1341|10248|10728|1|2|2|English|is",
     "1361|1501|10888|12008|1|2|3|English|hungry.",
   ]
-  with_touches(turns, () => {
+  with_book(hungry_tortoise(), turns.join("\n"), () => {
     expect_outputs("--pause 100", rows, [
       ('.', 399),
       ('A', 90),
@@ -534,7 +546,7 @@ test "a switch ends a touched word or its pause, but acts before a touch at the 
     "2040|2100|16320|16800|1|2|3|Yoruba|pa",
     "2110|2160|16880|17280|1|2|4|Yoruba|á.",
   ]
-  with_touches(turns, () => {
+  with_book(hungry_tortoise(), turns.join("\n"), () => {
     expect_outputs("", rows, [
       ('.', 399),
       ('A', 50),
@@ -565,7 +577,7 @@ test "a touch counts from the millisecond in which its page settles" with scenar
     "819|899|6552|7192|2|1|1|English|Buy",
     "919|1039|7352|8312|2|1|2|English|yams.",
   ]
-  with_touches(turns, () => {
+  with_book(hungry_tortoise(), turns.join("\n"), () => {
     expect_outputs("--pause 100", rows, [('.', 599), ('F', 100), ('.', 100), ('E', 256)])
     expect run_command("{play} --pause 100").stderr.lines()[..3] == [
       "Ignored the touch at 100 ms, as page 1 wasn't open.",
@@ -597,7 +609,7 @@ test "a touched word lasts through a flicker, but is cut off when its page is dr
     "1531|1591|12248|12728|1|2|2|English|is",
     "1611|1751|12888|14008|1|2|3|English|hungry.",
   ]
-  with_touches(turns, () => {
+  with_book(hungry_tortoise(), turns.join("\n"), () => {
     expect_outputs("", rows, [
       ('.', 399),
       ('A', 101),
@@ -629,7 +641,7 @@ test "a word can be touched after the page's end, and with no pause" with scenar
     "1530|1590|12240|12720|2|1|1|Yoruba|Ra",
     "1610|1710|12880|13680|2|1|2|Yoruba|iṣu.",
   ]
-  with_touches(turns, () => {
+  with_book(hungry_tortoise(), turns.join("\n"), () => {
     expect_outputs("--pause 0", rows, [
       ('.', 399),
       ('E', 256),
@@ -644,14 +656,14 @@ test "a word can be touched after the page's end, and with no pause" with scenar
 }
 
 test "a touch on a word that only the other language has is a mistake" with scenarios {
-  with_touches(["0 turn 1", "500 touch 1 1 3 Yoruba"], () => {
+  with_book(hungry_tortoise(), "0 turn 1\n500 touch 1 1 3 Yoruba", () => {
     expect run_command(play) == refusal(1, "turns:2: expected a word from 1 to 2 in Yoruba")
     expect read_file_bytes("out.wav") is none
   })
 }
 
 test "a pause that's too long is refused" with scenarios {
-  with_touches(["0 turn 1", "500 touch 1 1 3 English"], () => {
+  with_book(hungry_tortoise(), "0 turn 1\n500 touch 1 1 3 English", () => {
     expect run_command("{play} --pause 65536")
       == refusal(2, "--pause must be 0 to 65535 (see --help)")
   })
@@ -669,7 +681,7 @@ test "after a thumb over the sensor, the story carries on from the word that was
     "1259|1319|10072|10552|1|2|2|English|is",
     "1339|1479|10712|11832|1|2|3|English|hungry.",
   ]
-  with_touches(turns, () => {
+  with_book(hungry_tortoise(), turns.join("\n"), () => {
     expect_outputs("", rows, [('.', 399), ('A', 352), ('C', 98), ('.', 410), ('C', 272)])
   })
 }
@@ -690,7 +702,7 @@ test "after a peek at the next page, the story carries on from the gap that it w
     "1285|1345|10280|10760|1|2|3|Yoruba|pa",
     "1355|1405|10840|11240|1|2|4|Yoruba|á.",
   ]
-  with_touches(turns, () => {
+  with_book(hungry_tortoise(), turns.join("\n"), () => {
     expect_outputs("", rows, [('.', 399), ('B', 128), ('.', 450), ('B', 128), ('D', 352)])
   })
 }
@@ -706,7 +718,7 @@ test "a place is forgotten once another page settles, even if it's just a pictur
     "1919|1999|15352|15992|2|1|1|English|Buy",
     "2019|2139|16152|17112|2|1|2|English|yams.",
   ]
-  with_touches(turns, () => {
+  with_book(hungry_tortoise(), turns.join("\n"), () => {
     expect_outputs("", rows, [
       ('.', 399),
       ('A', 250),
@@ -732,7 +744,7 @@ test "a place is kept for 3,000 ms after the drop, and not for 3,001" with scena
     "7182|7242|57456|57936|1|2|2|English|is",
     "7262|7402|58096|59216|1|2|3|English|hungry.",
   ]
-  with_touches(turns, () => {
+  with_book(hungry_tortoise(), turns.join("\n"), () => {
     expect_outputs("", rows, [
       ('.', 399),
       ('A', 150),
@@ -753,7 +765,7 @@ test "a page that had ended is only read again if she comes back too late" with 
     "1919|1999|15352|15992|2|1|1|English|Buy",
     "2019|2139|16152|17112|2|1|2|English|yams.",
   ]
-  with_touches(turns, () => {
+  with_book(hungry_tortoise(), turns.join("\n"), () => {
     expect_outputs("--keep 500", rows, [('.', 399), ('E', 256), ('.', 1244), ('E', 256)])
   })
 }
@@ -780,7 +792,7 @@ test "a drop cuts off a touched word for good, and each drop keeps the story's p
     "1799|1859|14392|14872|1|2|2|English|is",
     "1879|2019|15032|16152|1|2|3|English|hungry.",
   ]
-  with_touches(turns, () => {
+  with_book(hungry_tortoise(), turns.join("\n"), () => {
     expect_outputs("", rows, [
       ('.', 399),
       ('A', 201),
@@ -804,13 +816,13 @@ test "with --keep 0, a page that's dropped is read from its top" with scenarios 
     "979|1059|7832|8472|2|1|1|English|Buy",
     "1079|1199|8632|9592|2|1|2|English|yams.",
   ]
-  with_touches(turns, () => {
+  with_book(hungry_tortoise(), turns.join("\n"), () => {
     expect_outputs("--keep 0", rows, [('.', 399), ('E', 150), ('.', 410), ('E', 256)])
   })
 }
 
 test "a time to keep a place that's too long is refused" with scenarios {
-  with_touches(["0 turn 1"], () => {
+  with_book(hungry_tortoise(), "0 turn 1", () => {
     expect run_command("{play} --keep 65536")
       == refusal(2, "--keep must be 0 to 65535 (see --help)")
   })
@@ -842,14 +854,15 @@ const first_sentence_rows: List<Text> = [
   "749|999|5992|7992|1|1|2|English|is",
 ]
 
-// The book also has a folder called takes, with another A in it, and there's a spare B outside it.
-fn with_takes(book_text: Str, turns: Str, scene: fn()) {
-  with_story(book_text, turns, () => {
-    for index, ms in [640, 576, 512, 704] {
-      tone = "ABCD".bytes[index]
-      write_file("story/{Char(tone)}", tones([(tone, ms)]))
-    }
+fn one_sentence() -> BookFiles { book_of_tones(first_sentence, [640, 576]) }
 
+fn two_sentences() -> BookFiles {
+  book_of_tones(first_sentence + second_sentence, [640, 576, 512, 704])
+}
+
+// The book also has a folder called takes, with another A in it, and there's a spare B outside it.
+fn with_takes(book: BookFiles, scene: fn()) {
+  with_book(book, "0 turn 1", () => {
     write_file("story/takes/A", tones([('T', 640)]))
     write_file("spare", tones([('B', 576)]))
     scene()
@@ -857,17 +870,18 @@ fn with_takes(book_text: Str, turns: Str, scene: fn()) {
 }
 
 test "a sample's path can have .. in it" with scenarios {
-  with_takes(first_sentence.replace("English A", "English takes/../takes/A"), "0 turn 1", () => {
+  with_takes(one_sentence().replace("English A", "English takes/../takes/A"), () => {
     expect_outputs("", first_sentence_rows, [('.', 399), ('T', 640)])
   })
 }
 
 test "a refrain's sound is counted once, though it's named with and without .." with scenarios {
-  story = first_sentence.replace("English A", "English takes/A")
-    + second_sentence.replace("C\n40 480 Tortoise.", "takes/../takes/A\n100 300 This\n350 600 is")
+  book = two_sentences()
+    .replace("English A", "English takes/A")
+    .replace("C\n40 480 Tortoise.", "takes/../takes/A\n100 300 This\n350 600 is")
   rows = first_sentence_rows
     + ["1139|1339|9112|10712|1|2|1|English|This", "1389|1639|11112|13112|1|2|2|English|is"]
-  with_takes(story, "0 turn 1", () => {
+  with_takes(book, () => {
     expect_outputs("", rows, [('.', 399), ('T', 1280)])
     expect run_command(play).stderr.starts_with("The book needs 15,360 bytes of sound")
   })
@@ -875,7 +889,7 @@ test "a refrain's sound is counted once, though it's named with and without .." 
 
 test "a path that leaves the book's folder is a mistake, even if it comes back" with scenarios {
   path = each("../story/B", "takes/../../spare")
-  with_takes(first_sentence.replace("Yoruba B", "Yoruba {path}"), "0 turn 1", () => {
+  with_takes(one_sentence().replace("Yoruba B", "Yoruba {path}"), () => {
     expect run_command(play)
       == refusal(1, "story/book.txt: the path {path} leaves the book's folder")
     expect read_file_bytes("out.wav") is none
@@ -883,7 +897,7 @@ test "a path that leaves the book's folder is a mistake, even if it comes back" 
 }
 
 test "the sound never replaces a sample whose path has .. in it" with scenarios {
-  with_takes(first_sentence.replace("Yoruba B", "Yoruba takes/../B"), "0 turn 1", () => {
+  with_takes(one_sentence().replace("Yoruba B", "Yoruba takes/../B"), () => {
     expect run_command("story turns --sound story/B")
       == refusal(2, "--sound would overwrite story/B, which is an input")
     expect read_file_bytes("story/B") == tones([('B', 576)])
@@ -898,7 +912,7 @@ test "after a switch while she's away, a page that had ended reads its last sent
     "3459|3699|27672|29592|1|2|1|Yoruba|Ebi",
     "3739|4049|29912|32392|1|2|2|Yoruba|ń",
   ]
-  with_takes(first_sentence + second_sentence, turns, () => {
+  with_book(two_sentences(), turns, () => {
     expect_outputs("", rows, [('.', 399), ('A', 640), ('C', 512), ('.', 1848), ('D', 704)])
   })
 }
@@ -912,24 +926,24 @@ test "after a switch there and back while she's away, her sentence starts again"
     "2749|2999|21992|23992|1|1|2|English|is",
     "3079|3519|24632|28152|1|2|1|English|Tortoise.",
   ]
-  with_takes(first_sentence + second_sentence, turns, () => {
+  with_book(two_sentences(), turns, () => {
     expect_outputs("", rows, [('.', 399), ('A', 450), ('.', 1550), ('A', 640), ('C', 512)])
   })
 }
 
 test "a word is the rest of its line, even with a # in it" with scenarios {
-  story = first_sentence.replace("This", "Room #1").replace("600 is", "600 is # note")
+  book = one_sentence().replace("This", "Room #1").replace("600 is", "600 is # note")
   rows: List<Text> = [
     "499|699|3992|5592|1|1|1|English|Room #1",
     "749|999|5992|7992|1|1|2|English|is # note",
   ]
-  with_takes(story, "0 turn 1", () => expect_outputs("", rows, [('.', 399), ('A', 640)]))
+  with_book(book, "0 turn 1", () => expect_outputs("", rows, [('.', 399), ('A', 640)]))
 }
 
 test "a sample is as long as its header says, and is refused if its file is shorter"
     with scenarios {
   whole = tones([('A', 640)])
-  with_takes(first_sentence, "0 turn 1", () => {
+  with_book(one_sentence(), "0 turn 1", () => {
     write_file("story/A", concat([whole, "AAAAAAAA"]))
     expect_outputs("", first_sentence_rows, [('.', 399), ('A', 640)])
     write_file("story/A", whole[..whole.size - 1])
