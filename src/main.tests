@@ -43,6 +43,12 @@ fn refusal(exit_code: Int, message: Str) -> CommandResult {
   CommandResult { exit_code, stderr: "talking-book: {message}\n" }
 }
 
+// Expects nothing but the message, and that there's still no out.wav.
+fn expect_refusal(command: Str, exit_code: Int, message: Str) {
+  expect run_command(command) == refusal(exit_code, message)
+  expect read_file_bytes("out.wav") is none
+}
+
 test "a child flips past a page, stops on another and switches language" with scenarios {
   with_book(small_book_files(), flip_and_switch, () => {
     outcome = run_command(play)
@@ -88,56 +94,53 @@ test "the two waits can be set" with scenarios {
   })
 }
 
-test "a wait that's out of range is told the true range" with scenarios {
-  with_book(
-    small_book_files(),
-    flip_and_switch,
-    () => for option in ["--settle", "--release"] {
-      help = run_command("--help").stdout.lines()
-      expect help.any(line => line.contains(option) and line.contains("(4 to 65535)"))
-      expect run_command("{play} {option} 4").exit_code == 0
-      expect run_command("{play} {option} 65535").exit_code == 0
-      for wait in [-1, 0, 1, 2, 3, 65_536] {
-        expect run_command("{play} {option} {wait}")
-          == refusal(2, "{option} must be 4 to 65535 (see --help)")
-      }
-    },
+// Each option that takes a time, and the shortest that it accepts.
+const time_options: List<(Text, Int)> = [
+  ("--settle", 4),
+  ("--release", 4),
+  ("--pause", 0),
+  ("--keep", 0),
+]
+
+// None of the options accepts these.
+const bad_times: List<Text> = [
+  "65536", "99999999999999999999", "-99999999999999999999", "0.5", "3.5", "400ms", "500ms", "long",
+]
+
+test "--help gives each time's range, and both of its ends are accepted" with scenarios {
+  (option, shortest) = time_options[each(0..4)]
+  with_book(small_book_files(), flip_and_switch, () => {
+    help = run_command("--help").stdout.lines()
+    expect help.any(line => line.contains(option) and line.contains("({shortest} to 65535)"))
+    expect run_command("{play} {option} {shortest}").exit_code == 0
+    expect run_command("{play} {option} 65535").exit_code == 0
+  })
+}
+
+test "a time that's out of range or isn't a whole number is refused, and told the range"
+    with scenarios {
+  (option, shortest) = time_options[each(0..4)]
+  var arguments: List<Text> = ["{option}="]
+  too_short = List.filled_by(shortest + 1, index => "{index - 1}")  // From -1 up.
+  for time in too_short + bad_times { arguments += ["{option} {time}", "{option}={time}"] }
+
+  with_book(small_book_files(), flip_and_switch, () => {
+    for argument in arguments {
+      expect_refusal("{play} {argument}", 2, "{option} must be {shortest} to 65535 (see --help)")
+    }
+  })
+}
+
+// The first two waits would be filled by one swing of the script's flicker.
+test "a time that's just out of range is refused in a run that would use it" with scenarios {
+  (book, turns, options, message) = each(
+    (three_pages(), flip_onward, "--settle 3", "--settle must be 4"),
+    (three_pages(), flip_back, "--settle 4 --release 3", "--release must be 4"),
+    (hungry_tortoise(), "0 turn 1\n500 touch 1 1 3 English", "--pause 65536", "--pause must be 0"),
+    (hungry_tortoise(), "0 turn 1", "--keep 65536", "--keep must be 0"),
   )
-}
-
-test "a wait that's huge or isn't a whole number is told the range too" with scenarios {
-  option = each("--settle", "--release")
-  wait = each("99999999999999999999", "-99999999999999999999", "3.5", "400ms", "long", "")
-  with_book(small_book_files(), flip_and_switch, () => {
-    expect run_command("{play} {option}={wait}")
-      == refusal(2, "{option} must be 4 to 65535 (see --help)")
-    expect read_file_bytes("out.wav") is none
-  })
-}
-
-test "a bad pause is refused with its own range" with scenarios {
-  with_book(small_book_files(), flip_and_switch, () => {
-    for pause in ["-1", "65536", "99999999999999999999", "0.5", "500ms", ""] {
-      expect run_command("{play} --pause={pause}")
-        == refusal(2, "--pause must be 0 to 65535 (see --help)")
-    }
-
-    expect read_file_bytes("out.wav") is none
-    help = run_command("--help").stdout.lines()
-    expect help.any(line => line.contains("--pause") and line.contains("(0 to 65535)"))
-  })
-}
-
-test "a bad time to keep a place is refused as a bad pause is" with scenarios {
-  with_book(small_book_files(), flip_and_switch, () => {
-    for keep in ["-1", "65536", "99999999999999999999", "0.5", "500ms", ""] {
-      expect run_command("{play} --keep={keep}")
-        == refusal(2, "--keep must be 0 to 65535 (see --help)")
-    }
-
-    expect read_file_bytes("out.wav") is none
-    help = run_command("--help").stdout.lines()
-    expect help.any(line => line.contains("--keep") and line.contains("(0 to 65535)"))
+  with_book(book, turns, () => {
+    expect_refusal("{play} {options}", 2, "{message} to 65535 (see --help)")
   })
 }
 
@@ -358,22 +361,6 @@ fn three_pages() -> BookFiles { book_of_tones(three_pages_text, [64, 64, 32, 32,
 // In each of these, page 2 only ever shows in a flicker's swings.
 const flip_onward = "0 turn 1\n100 turn 2 flicker 20\n119 turn 3"
 const flip_back = "0 turn 1\n10 turn 2 flicker 20\n29 turn 1"
-
-test "a settling time that one swing would fill is refused" with scenarios {
-  with_book(three_pages(), flip_onward, () => {
-    expect run_command("{play} --settle 3")
-      == refusal(2, "--settle must be 4 to 65535 (see --help)")
-    expect read_file_bytes("out.wav") is none
-  })
-}
-
-test "a release time that one swing would fill is refused" with scenarios {
-  with_book(three_pages(), flip_back, () => {
-    expect run_command("{play} --settle 4 --release 3")
-      == refusal(2, "--release must be 4 to 65535 (see --help)")
-    expect read_file_bytes("out.wav") is none
-  })
-}
 
 const first_page_rows: List<Text> = [
   "3|19|24|152|1|1|1|English|This",
@@ -662,13 +649,6 @@ test "a touch on a word that only the other language has is a mistake" with scen
   })
 }
 
-test "a pause that's too long is refused" with scenarios {
-  with_book(hungry_tortoise(), "0 turn 1\n500 touch 1 1 3 English", () => {
-    expect run_command("{play} --pause 65536")
-      == refusal(2, "--pause must be 0 to 65535 (see --help)")
-  })
-}
-
 test "after a thumb over the sensor, the story carries on from the word that was cut"
     with scenarios {
   turns: List<Text> = ["0 turn 1", "800 sensor 1 off", "860 sensor 1 on"]
@@ -818,13 +798,6 @@ test "with --keep 0, a page that's dropped is read from its top" with scenarios 
   ]
   with_book(hungry_tortoise(), turns.join("\n"), () => {
     expect_outputs("--keep 0", rows, [('.', 399), ('E', 150), ('.', 410), ('E', 256)])
-  })
-}
-
-test "a time to keep a place that's too long is refused" with scenarios {
-  with_book(hungry_tortoise(), "0 turn 1", () => {
-    expect run_command("{play} --keep 65536")
-      == refusal(2, "--keep must be 0 to 65535 (see --help)")
   })
 }
 
