@@ -1,5 +1,5 @@
 // Runs the real main on a simulated machine. The tests that do so are in runs/, by subject.
-import server/scenarios { CommandResult, read_file_bytes, run_command, write_file }
+import server/scenarios { CommandResult, main_host, read_file_bytes, run_command, write_file }
 import ./runs/sample_books { BookFiles, tones }
 
 pub const play = "story turns --sound out.wav"
@@ -24,12 +24,15 @@ pub fn expect_outputs(options: Str, rows: [Text], sound: [(u8, Int)]) {
   expect read_file_bytes("out.wav") == tones(sound)
 }
 
-pub fn refusal(exit_code: Int, message: Str) -> CommandResult {
-  CommandResult { exit_code, stderr: "talking-book: {message}\n" }
+// Expects the run to print nothing but its message, and to make or change no file.
+pub fn expect_refusal(command: Str, exit_code: Int, message: Str) {
+  before = all_files()
+  expect run_command(command) == CommandResult { exit_code, stderr: "talking-book: {message}\n" }
+  expect all_files() == before
 }
 
-// Expects nothing but the message, and that there's still no out.wav.
-pub fn expect_refusal(command: Str, exit_code: Int, message: Str) {
-  expect run_command(command) == refusal(exit_code, message)
-  expect read_file_bytes("out.wav") is none
+fn all_files() -> Map<Text, List<u8>> {
+  var files = Map<Text, List<u8>>()
+  main_host().edit_disk(disk => files = disk.files)
+  files
 }

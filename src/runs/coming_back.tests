@@ -1,7 +1,9 @@
 // Coming back to a page that has been dropped.
 import server/scenarios { run_command }
 import /src/main { expect_outputs, play, with_book }
-import ./sample_books { first_sentence_rows, hungry_tortoise, two_sentences }
+import ./sample_books {
+  book_of_tones, first_sentence_rows, hungry_tortoise, one_sentence, two_sentences,
+}
 
 test "after a thumb over the sensor, the story carries on from the word that was cut"
     with scenarios {
@@ -179,5 +181,41 @@ test "after a switch there and back while she's away, her sentence starts again"
   ]
   with_book(two_sentences(), turns, () => {
     expect_outputs("", rows, [('.', 399), ('A', 450), ('.', 1550), ('A', 640), ('C', 512)])
+  })
+}
+
+test "a second sensor that comes on drops the page, which carries on once it's alone again"
+    with scenarios {
+  second_page = """
+    page 2
+    sentence
+    sample English C
+    20 200 Buy
+    240 480 yams.
+    sample Yoruba D
+    20 180 Ra
+    220 460 iṣu.
+    """
+  book = book_of_tones(one_sentence().text + second_page, [640, 576, 512, 512])
+  rows: List<Text> = [
+    "499|699|3992|5592|1|1|1|English|This",
+    "749|849|5992|6792|1|1|2|English|is",
+    "1399|1649|11192|13192|1|1|2|English|is",
+  ]
+  with_book(book, "0 turn 1\n800 sensor 2 on\n1000 sensor 2 off", () => {
+    expect_outputs("", rows, [('.', 399), ('A', 450), ('.', 550), ('A', 290)])
+  })
+}
+
+test "a place is never kept if --keep is below the settling time" with scenarios {
+  turns = "0 turn 1\n800 sensor 1 off\n850 sensor 1 on\n1700 close flicker 30"
+  rows: List<Text> = [
+    "499|699|3992|5592|1|1|1|English|This",
+    "749|849|5992|6792|1|1|2|English|is",
+    "1349|1549|10792|12392|1|1|1|English|This",
+    "1599|1779|12792|14232|1|1|2|English|is",
+  ]
+  with_book(one_sentence(), turns, () => {
+    expect_outputs("--keep 399", rows, [('.', 399), ('A', 450), ('.', 400), ('A', 530)])
   })
 }

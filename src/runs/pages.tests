@@ -3,7 +3,8 @@ import server/scenarios { read_file_bytes, run_command, write_file }
 import /src/helpers { one_per_ms, wav_file }
 import /src/main { expect_outputs, play, with_book }
 import ./sample_books {
-  after_silence, flip_and_switch, flip_back, flip_onward, small_book_files, three_pages,
+  after_silence, book_of_tones, flip_and_switch, flip_back, flip_onward, small_book_files,
+  three_pages,
 }
 
 test "a child flips past a page, stops on another and switches language" with scenarios {
@@ -64,5 +65,38 @@ test "a switch wakes a finished page that's in its release time" with scenarios 
   ]
   with_book(three_pages(), "0 turn 1\n1000 turn 2\n1010 language Yoruba", () => {
     expect_outputs("", rows, [('.', 399), ('A', 64), ('.', 547), ('B', 39), ('.', 350), ('D', 32)])
+  })
+}
+
+test "a switch exactly between two sentences repeats the earlier one" with scenarios {
+  story = """
+    languages English Yoruba
+    page 1
+    sentence
+    sample English A
+    sample Yoruba B
+    sentence
+    sample English C
+    100 300 This
+    350 600 is
+    sample Yoruba D
+    50 500 Ìjàpá
+    sentence
+    sample English E
+    40 480 Tortoise.
+    sample Yoruba F
+    60 300 Ebi
+    340 650 ń
+    """
+  rows: List<Text> = [
+    "755|955|6040|7640|1|2|1|English|This",
+    "1005|1255|8040|10040|1|2|2|English|is",
+    "1345|1795|10760|14360|1|2|1|Yoruba|Ìjàpá",
+    "1931|2171|15448|17368|1|3|1|Yoruba|Ebi",
+    "2211|2521|17688|20168|1|3|2|Yoruba|ń",
+  ]
+  book = book_of_tones(story, [256, 256, 640, 576, 512, 704])
+  with_book(book, "0 turn 1\n1295 language Yoruba", () => {
+    expect_outputs("", rows, [('.', 399), ('A', 256), ('C', 640), ('D', 576), ('F', 704)])
   })
 }

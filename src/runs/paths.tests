@@ -1,6 +1,6 @@
 // The paths that name samples. test/paths.py tries links.
 import server/scenarios { read_file_bytes, run_command, write_file }
-import /src/main { expect_outputs, play, refusal, with_book }
+import /src/main { expect_outputs, expect_refusal, play, with_book }
 import ./sample_books {
   BookFiles, first_sentence_rows, flip_and_switch, one_sentence, small_book_files, tones,
   two_sentences,
@@ -18,6 +18,13 @@ fn with_takes(book: BookFiles, scene: fn()) {
 test "a sample's path can have .. in it" with scenarios {
   with_takes(one_sentence().replace("English A", "English takes/../takes/A"), () => {
     expect_outputs("", first_sentence_rows, [('.', 399), ('T', 640)])
+  })
+}
+
+test "a / or /. after a sample's name is ignored" with scenarios {
+  book = one_sentence().replace("English A", each("English A/", "English A/."))
+  with_book(book, "0 turn 1", () => {
+    expect_outputs("", first_sentence_rows, [('.', 399), ('A', 640)])
   })
 }
 
@@ -42,16 +49,14 @@ test "a refrain's sound is counted once, though it's named with and without .." 
 test "a path that leaves the book's folder is a mistake, even if it comes back" with scenarios {
   path = each("../story/B", "takes/../../spare")
   with_takes(one_sentence().replace("Yoruba B", "Yoruba {path}"), () => {
-    expect run_command(play)
-      == refusal(1, "story/book.txt: the path {path} leaves the book's folder")
-    expect read_file_bytes("out.wav") is none
+    expect_refusal(play, 1, "story/book.txt: the path {path} leaves the book's folder")
   })
 }
 
 test "the sound never replaces a sample whose path has .. in it" with scenarios {
   with_takes(one_sentence().replace("Yoruba B", "Yoruba takes/../B"), () => {
-    expect run_command("story turns --sound story/B")
-      == refusal(2, "--sound would overwrite story/B, which is an input")
+    message = "--sound would overwrite story/B, which is an input"
+    expect_refusal("story turns --sound story/B", 2, message)
     expect read_file_bytes("story/B") == tones([('B', 576)])
   })
 }

@@ -1,27 +1,21 @@
 // Saving the sound.
-import server/scenarios {
-  check_all_or_nothing, check_concurrent, read_file_bytes, run_command, write_file,
-}
-import /src/main { play, refusal, with_book }
-import ./sample_books { flip_and_switch, small_book_files }
+import server/scenarios { check_all_or_nothing, check_concurrent, write_file }
+import /src/main { expect_refusal, play, with_book }
+import ./sample_books { flip_and_switch, one_sentence, small_book_files }
 
 test "the sound never replaces an input" with scenarios {
-  with_book(
-    small_book_files(),
-    flip_and_switch,
-    () => for input in ["turns", "story/book.txt", "story/XY"] {
-      before = read_file_bytes(input)
-      expect run_command("story turns --sound ./{input}")
-        == refusal(2, "--sound would overwrite ./{input}, which is an input")
-      expect read_file_bytes(input) == before
-    },
-  )
+  input = each("turns", "story/book.txt", "story/XY")
+  with_book(small_book_files(), flip_and_switch, () => {
+    message = "--sound would overwrite ./{input}, which is an input"
+    expect_refusal("story turns --sound ./{input}", 2, message)
+  })
 }
 
 test "no timeline is printed if the sound can't be saved" with scenarios {
-  with_book(small_book_files(), flip_and_switch, () => {
-    expect run_command("story turns --sound nowhere/out.wav")
-      == refusal(3, "nowhere/out.wav: no such file or folder")
+  (book, turns) = each((small_book_files(), flip_and_switch), (one_sentence(), "0 turn 1"))
+  with_book(book, turns, () => {
+    message = "nowhere/out.wav: no such file or folder"
+    expect_refusal("story turns --sound nowhere/out.wav", 3, message)
   })
 }
 

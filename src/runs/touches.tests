@@ -1,6 +1,6 @@
 // Touching a word.
 import server/scenarios { run_command }
-import /src/main { expect_outputs, play, refusal, with_book }
+import /src/main { expect_outputs, expect_refusal, play, with_book }
 import ./sample_books { hungry_tortoise, small_book_files }
 
 test "a word that a touch cuts is read again, after the touched word and the pause" with scenarios {
@@ -207,7 +207,7 @@ test "ignored touches are reported before the memory, if the run succeeds" with 
       The book needs 31 bytes of sound and 176 of cues, and 208 bytes of working memory.
 
       """
-    expect run_command("story turns --sound nowhere/out.wav")
-      == refusal(3, "nowhere/out.wav: no such file or folder")
+    message = "nowhere/out.wav: no such file or folder"
+    expect_refusal("story turns --sound nowhere/out.wav", 3, message)
   })
 }
