@@ -11,7 +11,7 @@ const tortoise = Spot { place: book.Place { page: 0, sentence: 1, language: :sec
 // with a dash for a pause.
 fn heard(
   readings: Str,
-  switch_at: Int = 99,
+  switch_at: Int? = none,
   touches: [(Int, Spot)] = [],
   keep_ms: u16 = 0,
 ) -> Text {
@@ -20,7 +20,8 @@ fn heard(
   var device = Device(tables, Timing { ..timing, keep_ms }, 2), sound = List<u8>()
   for ms, digit in readings.bytes {
     reading: Reading = if digit == '.' { none } else { Int(digit - '1') }
-    device.poll(tables, reading, if ms < switch_at { :first } else { :second })
+    has_switched = switch_at is some(at) and ms >= at
+    device.poll(tables, reading, if has_switched { :second } else { :first })
     for (at, spot) in touches {
       if at == ms { _ = device.touch(tables, spot) }
     }
@@ -35,8 +36,13 @@ fn heard(
   sound.utf8_lossy()
 }
 
+// In milliseconds. It outlasts any of the readings that it's used with.
+const long_keep = 99
+
 // The sensors show page 1 throughout.
 const still = "1".repeat(28)
+
+// Turning pages
 
 test "only the page that the child stops on is read" {
   expect heard("11112222.44444444") == ".............xyz."
@@ -55,6 +61,8 @@ test "a page that was read earlier is silent when it's only flipped past" {
   expect heard("111112222211112222") == "....abcd.mno......"
 }
 
+// The language switch
+
 test "a switch takes effect at once, or when a page opens" {
   expect heard("11111111111111", switch_at: 11) == "....abcdefgGHI"
   expect heard("..2222222", switch_at: each(0..=6)) == "......MNO"
@@ -68,6 +76,8 @@ test "a switch in the release time is heard until the page is dropped" {
   expect heard("11111111111.....", switch_at: 11) == "....abcdefgGHI.."
   expect heard("1111111111122222", switch_at: 14) == "....abcdefghij.M"
 }
+
+// Touches
 
 test "after a touched word and a pause, the story carries on from the word that was cut" {
   expect heard(still, touches: [(4, tortoise)]) == "....HIJK--abcdefghij........"
@@ -92,16 +102,16 @@ test "a touch on a page that isn't open changes nothing" {
 }
 
 test "a switch ends a word or its pause, and goes to the story's own sentence" {
-  expect heard(still, 7, [(6, tortoise)]) == "....abHABCDGHIJKL..........."
-  expect heard(still, 15, [(12, good)]) == "....abcdefghbc-GHIJKL......."
+  expect heard(still, switch_at: 7, touches: [(6, tortoise)]) == "....abHABCDGHIJKL..........."
+  expect heard(still, switch_at: 15, touches: [(12, good)]) == "....abcdefghbc-GHIJKL......."
 
   // The story is exactly between its sentences, and then it's sent back to the second's start.
-  expect heard(still, 11, [(10, tortoise)]) == "....abcdefHABCDGHIJKL......."
-  expect heard(still, 12, [(11, good)]) == "....abcdefgbGHIJKL.........."
+  expect heard(still, switch_at: 11, touches: [(10, tortoise)]) == "....abcdefHABCDGHIJKL......."
+  expect heard(still, switch_at: 12, touches: [(11, good)]) == "....abcdefgbGHIJKL.........."
 }
 
 test "a switch acts before a touch in the same millisecond" {
-  expect heard(still, 16, [(16, good)]) == "....abcdefghij..bc--GHIJKL.."
+  expect heard(still, switch_at: 16, touches: [(16, good)]) == "....abcdefghij..bc--GHIJKL.."
 }
 
 test "a touched word lasts through a flicker, and is forgotten with its page" {
@@ -109,6 +119,8 @@ test "a touched word lasts through a flicker, and is forgotten with its page" {
   expect heard("1111111....111111", touches: [(8, tortoise)]) == "....abcdHI.....ab"
   expect heard("111111111222222222", touches: [(11, tortoise)]) == "....abcdefgH.mno.."
 }
+
+// Coming straight back
 
 test "a page that comes straight back carries on, from the start of a word that was cut" {
   expect heard("11111....11111111", keep_ms: 5) == "....abcd.....defg"
@@ -121,39 +133,47 @@ test "a place is kept for just as long as it's meant to be, counting from the la
   expect heard("111111......111111", keep_ms: 7) == "....abcde.......fg"
   expect heard("111111.......111111", keep_ms: 7) == "....abcde........ab"
   expect heard("111111......11111......111111", keep_ms: 7) == "....abcde.......fghi.......gh"
-  expect heard("111111{".".repeat(65_534)}111111", 99_999, keep_ms: 65_535).ends_with(".fg")
-  expect heard("111111{".".repeat(65_535)}111111", 99_999, keep_ms: 65_535).ends_with(".ab")
+  expect heard("111111{".".repeat(65_534)}111111", keep_ms: 65_535).ends_with(".fg")
+  expect heard("111111{".".repeat(65_535)}111111", keep_ms: 65_535).ends_with(".ab")
 }
 
 test "a peek at another page keeps her place, unless that page settles" {
-  expect heard("1111112222111111", keep_ms: 99) == "....abcde.....fg"
-  expect heard("11111122222111111", keep_ms: 99) == "....abcde.mno..ab"
-  expect heard("11111133333111111", keep_ms: 99) == "....abcde......ab"
+  expect heard("1111112222111111", keep_ms: long_keep) == "....abcde.....fg"
+  expect heard("11111122222111111", keep_ms: long_keep) == "....abcde.mno..ab"
+  expect heard("11111133333111111", keep_ms: long_keep) == "....abcde......ab"
 }
 
 test "a page whose place is kept is silent when it's only flipped past" {
-  expect heard("111111....1111.1111.", keep_ms: 99) == "....abcde..........."
+  expect heard("111111....1111.1111.", keep_ms: long_keep) == "....abcde..........."
 }
 
 test "a page that had ended has nothing more to read" {
-  expect heard("22222....2222222", keep_ms: 99) == "....mno........."
+  expect heard("22222....2222222", keep_ms: long_keep) == "....mno........."
 }
 
 test "a drop ends a touched word or its pause, but keeps the story's own place" {
-  expect heard("1111111....111111", 99, [(8, tortoise)], 99) == "....abcdHI.....de"
-  expect heard("11111111....111111", 99, [(8, good)], 99) == "....abcdbc-.....de"
+  expect heard("1111111....111111", touches: [(8, tortoise)], keep_ms: long_keep)
+    == "....abcdHI.....de"
+  expect heard("11111111....111111", touches: [(8, good)], keep_ms: long_keep)
+    == "....abcdbc-.....de"
 }
 
 test "a touch is ignored until the page has settled again" {
-  expect heard("111111....111111", 99, [(each(9..14), good)], 99) == "....abcde.....fg"
-  expect heard("111111....1111111111", 99, [(14, good)], 99) == "....abcde.....bc--fg"
+  expect heard("111111....111111", touches: [(each(9..14), good)], keep_ms: long_keep)
+    == "....abcde.....fg"
+  expect heard("111111....1111111111", touches: [(14, good)], keep_ms: long_keep)
+    == "....abcde.....bc--fg"
 }
 
 test "a switch while a place is kept goes to the matching sentence, even if the page had ended" {
-  expect heard("111111111....111111", each(12..=17), keep_ms: 5) == "....abcdefgh.....GH"
-  expect heard("11111111111....111111", each(14..=19), keep_ms: 5) == "....abcdefghij.....GH"
-  expect heard("111111111.....111111", each(12..=18), keep_ms: 5) == "....abcdefgh......AB"
+  expect heard("111111111....111111", switch_at: each(12..=17), keep_ms: 5) == "....abcdefgh.....GH"
+  expect heard("11111111111....111111", switch_at: each(14..=19), keep_ms: 5)
+    == "....abcdefghij.....GH"
+  expect heard("111111111.....111111", switch_at: each(12..=18), keep_ms: 5)
+    == "....abcdefgh......AB"
 }
+
+// Memory
 
 test "the working memory is tiny" {
   expect (try bytes.memory_size(Device(Tables(small_book().pages), timing, 2))) <= 208
