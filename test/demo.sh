@@ -26,9 +26,3 @@ code=0
 "$PROGRAM" demo demo/turns.txt --sound story.wav 2> error || code=$?
 test "$code" = 2
 grep -q 'demo/book.txt: access is denied' error
-
-# Not even that refusal goes into the script.
-code=0
-"$PROGRAM" demo demo/turns.txt --sound story.wav 2>> demo/turns.txt || code=$?
-test "$code" = 2
-cmp "$demo/turns.txt" demo/turns.txt

@@ -124,12 +124,3 @@ os.symlink("story", "copy/alias")
 os.symlink(f"{TOP}/copy/alias/a", "story/link")
 exit_code, lines = play("link", "alias")
 assert exit_code == 1 and lines[-1].endswith("the path link leaves the book's folder"), lines
-
-# A sample is spared standard error's messages, by whatever path it's named.
-for sample in "takes/../a", "takes/near", "full":
-    assert play(sample)[0] == 0
-    before = pathlib.Path("story/a").read_bytes()
-    with open("story/a", "ab") as messages:
-        command = [os.environ["PROGRAM"], "story", "turns", "--sound", "story/book.txt"]
-        assert subprocess.run(command, stderr=messages, timeout=60).returncode == 2
-    assert pathlib.Path("story/a").read_bytes() == before

@@ -2,129 +2,196 @@
 """Sends the timeline and the messages to each of a run's own files, and to harmless places."""
 import itertools
 import os
-import pathlib
 import pty
 import socket
 import subprocess
 import tempfile
-import wave
+from subprocess import DEVNULL, PIPE, STDOUT
 
-SCRIPT = b"0 turn 1\n"
-BOOK = b"languages a b\npage 1\nsentence\nsample a a.wav\n0 5 Hi\nsample b b.wav\n"
-MESSAGES_LOST = b"talking-book: the messages would be lost, as they go to the --sound file\n"
-INPUTS = ["turns.txt", "story/book.txt", "story/a.wav", "story/b.wav"]
+from helpers import (
+    BOOK, INPUTS, MESSAGES_LOST, SCRIPT, TIMELINE_LOST, all_files, check, enter_empty_folder,
+    name_samples, play, read, write, write_inputs,
+)
+
 OWN_FILES = ["out.wav"] + INPUTS
 
 
-def play(stdout, script="turns.txt", sound="out.wav", stdin=None, stderr=None):
-    command = [os.environ["PROGRAM"], "story", script, "--sound", sound]
-    return subprocess.run(command, stdin=stdin, stdout=stdout, stderr=stderr, timeout=60).returncode
+def write_own_files():
+    enter_empty_folder()
+    write_inputs()
+    write("out.wav", "an earlier run")
 
 
-def contents():
-    return [pathlib.Path(name).read_bytes() for name in OWN_FILES]
-
-
-os.mkdir("story")
-for name in "ab":
-    with wave.open(f"story/{name}.wav", "wb") as sample:
-        sample.setparams((1, 2, 8000, 0, "NONE", ""))
-        sample.writeframes(b"hi" * 80)
-pathlib.Path("story/book.txt").write_bytes(BOOK)
-pathlib.Path("turns.txt").write_bytes(SCRIPT)
-pathlib.Path("out.wav").write_text("an earlier run")
-
-# The run is refused, and every file stays as it was.
-before = contents()
-for name in OWN_FILES:
+def names_for(name):
+    """Returns the name, a symbolic link to it and a hard link."""
     os.symlink(name, "soft")
     os.link(name, "hard")
-    for target in name, "soft", "hard":
-        with open(target, "ab") as timeline:
-            assert play(timeline) == 2, (name, target)
-        assert contents() == before, (name, target)
-    os.remove("soft")
-    os.remove("hard")
+    return [name, "soft", "hard"]
 
-# Nothing at all is printed if standard error is an input, whatever else is wrong with the run.
-edits = [
-    ("turns.txt", SCRIPT),
-    ("turns.txt", b"0 touch 1 1 1 a\n"),
-    ("turns.txt", b"0 turn 9\n"),
-    ("turns.txt", b"\xff"),
-    ("story/book.txt", b"oops\n" + BOOK),
-    ("story/book.txt", BOOK + b"oops\n"),
-    ("story/book.txt", BOOK + b"\xff"),
-    ("story/book.txt", BOOK.replace(b"sample a", b"sample a missing.wav\nsample a")),
-    ("story/a.wav", b"noise"),
-]
-pathlib.Path("timeline").touch()
-for edited, text in edits:
-    original = pathlib.Path(edited).read_bytes()
-    pathlib.Path(edited).write_bytes(text)
-    before = contents()
-    for name, out, sound in itertools.product(INPUTS, OWN_FILES + ["timeline"], OWN_FILES + ["no/x"]):
-        with open(name, "ab") as messages, open(out, "ab") as timeline:
-            assert play(timeline, sound=sound, stderr=messages) == 2, (text, name, out, sound)
-        assert contents() == before and os.path.getsize("timeline") == 0, (text, name, out, sound)
-    pathlib.Path(edited).write_bytes(original)
 
-before = contents()
-for name, make_link in itertools.product(INPUTS, [os.symlink, os.link]):
-    make_link(name, "link")
-    with open("link", "ab") as messages:
-        assert play(subprocess.DEVNULL, stderr=messages) == 2, (name, make_link)
-    assert contents() == before, (name, make_link)
-    os.remove("link")
+def expect_refusal(**arguments):
+    """Expects exit code 2, and every file to stay as it was."""
+    before = all_files()
+    run = play(**arguments)
+    assert run.returncode == 2 and all_files() == before, (arguments, run)
 
-with open("turns.txt", "rb") as script, open("turns.txt", "ab") as messages:
-    assert play(subprocess.DEVNULL, script="/dev/stdin", stdin=script, stderr=messages) == 2
-assert contents() == before
 
-# The same goes for a book.txt that can only be read once.
-os.rename("story/book.txt", "book.txt")
-os.mkfifo("story/book.txt")
-for name, exit_code in ("story/b.wav", 2), ("log", 0):
-    with open(name, "ab") as messages, subprocess.Popen(["cp", "book.txt", "story/book.txt"]):
-        assert play(subprocess.DEVNULL, sound="/dev/null", stderr=messages) == exit_code, name
-os.rename("book.txt", "story/book.txt")
-assert contents() == before
+def expect_success(**arguments):
+    run = play(**arguments)
+    assert run.returncode == 0, (arguments, run)
 
-# A wrong option is reported wherever standard error goes.
-pathlib.Path("other.txt").write_bytes(SCRIPT)
-with open("other.txt", "ab") as messages:
-    assert play(subprocess.DEVNULL, script="other.txt", sound="", stderr=messages) == 2
-assert pathlib.Path("other.txt").read_bytes().startswith(SCRIPT + b"talking-book: --sound")
 
-# If the messages go to the sound's file, by any name, all that it gets is the refusal.
-os.symlink("out.wav", "soft")
-os.link("out.wav", "hard")
-for name, sound in itertools.product(["out.wav", "soft", "hard"], ["out.wav", "soft", "hard", "/dev/stderr"]):
-    earlier = pathlib.Path("out.wav").read_bytes()
-    with open(name, "ab") as messages:
-        assert play(subprocess.DEVNULL, sound=sound, stderr=messages) == 2, (name, sound)
-    assert pathlib.Path(name).read_bytes() == earlier + MESSAGES_LOST, (name, sound)
+@check
+def the_timeline_is_kept_out_of_the_inputs_and_the_sound():
+    for name in OWN_FILES:
+        write_own_files()
+        for target in names_for(name):
+            with open(target, "ab") as timeline:
+                expect_refusal(stdout=timeline)
 
-# Anywhere else will do, even a device that's also the script or the sound.
-with open("story/timeline.tsv", "wb") as timeline:
-    assert play(timeline) == 0
-with tempfile.TemporaryFile(dir=".") as nameless:
-    assert play(nameless) == 0
-near, far = socket.socketpair()
-assert play(far) == 0
-assert play(subprocess.PIPE) == 0
-assert play(subprocess.DEVNULL, sound="/dev/null") == 0
-keyboard, terminal = pty.openpty()
-os.write(keyboard, SCRIPT + b"\x04")
-assert play(terminal, script="/dev/stdin", stdin=terminal) == 0
 
-# The messages can share any of those with the timeline, and they all arrive.
-with open("log", "wb") as log:
-    assert play(log, stderr=log) == 0
-lines = pathlib.Path("log").read_text().splitlines()
-assert [line[:8] for line in lines] == ["on_ms\tof", "399\t404\t", "The book"], lines
-assert play(far, stderr=far) == 0
-assert play(subprocess.PIPE, stderr=subprocess.STDOUT) == 0
-assert play(subprocess.DEVNULL, sound="/dev/null", stderr=subprocess.DEVNULL) == 0
-os.write(keyboard, SCRIPT + b"\x04")
-assert play(terminal, script="/dev/stdin", stdin=terminal, stderr=terminal) == 0
+@check
+def a_timeline_that_goes_to_the_sound_is_said_to_be_lost():
+    write_inputs()
+    with open("both", "wb") as timeline:
+        run = play(sound="both", stdout=timeline)
+    assert (run.returncode, run.stderr) == (2, TIMELINE_LOST), run
+
+
+@check
+def the_messages_are_kept_out_of_an_input_by_any_name():
+    for name in INPUTS:
+        write_own_files()
+        for target in names_for(name):
+            with open(target, "ab") as messages:
+                expect_refusal(stdout=DEVNULL, stderr=messages)
+
+
+@check
+def the_messages_are_kept_out_of_an_input_whatever_else_is_wrong():
+    edits = [
+        ("turns.txt", SCRIPT),
+        ("turns.txt", b"0 touch 1 1 1 a\n"),
+        ("turns.txt", b"0 turn 9\n"),
+        ("turns.txt", b"\xff"),
+        ("story/book.txt", b"oops\n" + BOOK),
+        ("story/book.txt", BOOK + b"oops\n"),
+        ("story/book.txt", BOOK + b"\xff"),
+        ("story/book.txt", BOOK.replace(b"sample a", b"sample a missing.wav\nsample a")),
+        ("story/a.wav", b"noise"),
+    ]
+    places = list(itertools.product(INPUTS, OWN_FILES + ["timeline"], OWN_FILES + ["no/x"]))
+    for edited, text in edits:
+        write_own_files()
+        write(edited, text)
+        for error, output, sound in places:
+            with open(error, "ab") as messages, open(output, "ab") as timeline:
+                expect_refusal(sound=sound, stdout=timeline, stderr=messages)
+
+
+@check
+def the_messages_are_kept_out_of_a_sample_whatever_path_names_it():
+    write_inputs()
+    os.mkdir("story/takes")
+    os.symlink("../a.wav", "story/takes/near")
+    os.symlink(f"{os.getcwd()}//story/./takes/../a.wav", "story/full")
+    for sample in "takes/../a.wav", "takes/near", "full":
+        name_samples(sample, sample)
+        expect_success(sound="/dev/null")
+
+        # This --sound is refused before the run reaches the sample.
+        with open("story/a.wav", "ab") as messages:
+            expect_refusal(sound="story/book.txt", stderr=messages)
+
+
+@check
+def the_messages_are_kept_out_of_a_script_on_standard_input():
+    write_own_files()
+    with open("turns.txt", "rb") as script, open("turns.txt", "ab") as messages:
+        expect_refusal(script="/dev/stdin", stdin=script, stdout=DEVNULL, stderr=messages)
+
+
+@check
+def the_refusal_of_a_book_txt_that_links_elsewhere_is_kept_out_of_the_script():
+    write_own_files()
+    os.rename("story/book.txt", "book.txt")
+    os.symlink("../book.txt", "story/book.txt")
+    with open("turns.txt", "ab") as messages:
+        expect_refusal(stderr=messages)
+
+
+@check
+def a_book_txt_that_can_only_be_read_once_is_played_and_its_samples_spared():
+    write_own_files()
+    os.rename("story/book.txt", "book.txt")
+    os.mkfifo("story/book.txt")
+    for name, expect in ("story/b.wav", expect_refusal), ("log", expect_success):
+        before = [read(file) for file in OWN_FILES if file != "story/book.txt"]
+        with open(name, "ab") as messages, subprocess.Popen(["cp", "book.txt", "story/book.txt"]):
+            expect(sound="/dev/null", stdout=DEVNULL, stderr=messages)
+        assert [read(file) for file in OWN_FILES if file != "story/book.txt"] == before, name
+
+
+@check
+def a_wrong_option_is_reported_wherever_the_messages_go():
+    write_inputs()
+    with open("turns.txt", "ab") as messages:
+        assert play(sound="", stdout=DEVNULL, stderr=messages).returncode == 2
+    assert read("turns.txt").startswith(SCRIPT + b"talking-book: --sound")
+
+
+@check
+def messages_that_go_to_the_sound_by_any_name_only_add_the_refusal():
+    write_own_files()
+    names = names_for("out.wav")
+    for name, sound in itertools.product(names, names + ["/dev/stderr"]):
+        earlier = read("out.wav")
+        with open(name, "ab") as messages:
+            assert play(sound=sound, stdout=DEVNULL, stderr=messages).returncode == 2, (name, sound)
+        assert read(name) == earlier + MESSAGES_LOST, (name, sound)
+
+
+@check
+def an_ignored_touch_is_not_reported_to_a_file_that_the_sound_would_replace():
+    write_inputs()
+    write("turns.txt", "0 turn 1\n5 touch 1 1 1 a\n")
+    with open("both", "wb") as messages:
+        run = play(sound="both", stderr=messages)
+    assert (run.returncode, run.stdout, read("both")) == (2, b"", MESSAGES_LOST), run
+
+
+@check
+def the_timeline_can_go_to_any_other_file():
+    write_own_files()
+    with open("story/timeline.tsv", "wb") as timeline:
+        expect_success(stdout=timeline)
+    with tempfile.TemporaryFile(dir=".") as nameless:
+        expect_success(stdout=nameless)
+
+
+@check
+def both_streams_can_share_a_file_and_all_arrive():
+    write_own_files()
+    with open("log", "wb") as log:
+        expect_success(stdout=log, stderr=log)
+    lines = read("log").decode().splitlines()
+    assert [line[:8] for line in lines] == ["on_ms\tof", "399\t404\t", "The book"], lines
+
+
+@check
+def the_timeline_or_both_streams_can_go_to_a_pipe_or_a_socket():
+    write_own_files()
+    near, far = socket.socketpair()
+    with near, far:
+        for timeline, messages in itertools.product([PIPE, far], [PIPE, STDOUT]):
+            expect_success(stdout=timeline, stderr=messages)
+
+
+@check
+def the_timeline_or_both_streams_can_go_to_a_device_that_is_also_the_sound_or_the_script():
+    write_own_files()
+    keyboard, terminal = pty.openpty()
+    for messages in PIPE, STDOUT:
+        expect_success(sound="/dev/null", stdout=DEVNULL, stderr=messages)
+        os.write(keyboard, SCRIPT + b"\x04")
+        expect_success(script="/dev/stdin", stdin=terminal, stdout=terminal, stderr=messages)

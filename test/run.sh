@@ -34,18 +34,3 @@ for name in hello.wav ./hello.wav .//hello.wav "$PWD/story/hello.wav" again.wav 
   test "$(sound_needed_with "$name")" = 8,000
 done
 test "$(sound_needed_with copy/hello.wav)" = 16,000
-
-# A timeline that's sent to the sound's own file would be lost.
-code=0
-"$PROGRAM" story turns.txt --sound both > both 2> error || code=$?
-test "$code" = 2
-echo 'talking-book: the timeline would be lost, as it goes to the --sound file' | diff - error
-
-# So would the messages.
-printf '0 turn 1\n5 touch 1 1 1 a\n' > turns.txt
-printf 'languages a b\npage 1\nsentence\nsample a hello.wav\n0 5 Hi\nsample b sannu.wav\n' > story/book.txt
-code=0
-"$PROGRAM" story turns.txt --sound both 2> both > timeline.tsv || code=$?
-test "$code" = 2
-test ! -s timeline.tsv
-echo 'talking-book: the messages would be lost, as they go to the --sound file' | diff - both
