@@ -1,16 +1,18 @@
 #!/usr/bin/env python3
-"""Plays an hour of a 300-page book, and checks every lit word against the sound that was written.
-
-Then opens each page in turn by its own sensor, touches words on each, and keeps leaving each.
-"""
+"""Plays long scripts on a 300-page book, and checks each lit word against the sound."""
+import collections
 import itertools
-import os
 import random
-import subprocess
-import wave
+
+from helpers import check, play, read_sound, write, write_sample
 
 RATE, PAGES, SENTENCES, WORDS, WORD_MS = 8000, 300, 3, 6, 250
 LANGUAGES = ["English", "Igbo"]
+WHOLE_STORY = list(itertools.product(*(range(1, n + 1) for n in (PAGES, SENTENCES, WORDS))))
+
+Row = collections.namedtuple("Row", "on_ms off_ms on off page sentence word language text")
+
+random.seed(1)
 
 
 def frame_of(page, sentence, word, language):
@@ -19,139 +21,133 @@ def frame_of(page, sentence, word, language):
     return bytes([number % 255 + 1, number // 255 + 1])
 
 
-def write_recording(book, page, sentence, language):
+def write_recording(page, sentence, language):
+    """Returns its lines of book.txt."""
     name = f"{language}-{page}-{sentence}.wav"
-    print("sample", language, name, file=book)
-    with wave.open(f"story/{name}", "wb") as sample:
-        sample.setparams((1, 2, RATE, 0, "NONE", ""))
-        for word in range(1, WORDS + 1):
-            print((word - 1) * WORD_MS, word * WORD_MS, "word", file=book)
-            sample.writeframes(frame_of(page, sentence, word, language) * (WORD_MS * RATE // 1000))
+    lines, sound = [f"sample {language} {name}"], b""
+    for word in range(1, WORDS + 1):
+        lines.append(f"{(word - 1) * WORD_MS} {word * WORD_MS} word")
+        sound += frame_of(page, sentence, word, language) * (WORD_MS * RATE // 1000)
+    write_sample(f"story/{name}", sound, rate=RATE)
+    return lines
 
 
-os.mkdir("story")
-with open("story/book.txt", "w") as book:
-    print("languages", *LANGUAGES, file=book)
+def write_book():
+    lines = ["languages " + " ".join(LANGUAGES)]
     for page in range(1, PAGES + 1):
-        print("page", page, file=book)
+        lines.append(f"page {page}")
         for sentence in range(1, SENTENCES + 1):
-            print("sentence", file=book)
+            lines.append("sentence")
             for language in LANGUAGES:
-                write_recording(book, page, sentence, language)
+                lines += write_recording(page, sentence, language)
+    write("story/book.txt", "\n".join(lines) + "\n")
 
-# The child only stops on even pages, and flips past odd ones.
-random.seed(1)
-stopped_on = set()
-with open("turns.txt", "w") as script:
-    now = 0
+
+def play_script(script, options=()):
+    """Returns the timeline's rows and the messages, once it has checked the rows against the sound."""
+    write_book()
+    write("turns.txt", "\n".join(script) + "\n")
+    run = play(options=options)
+    assert run.returncode == 0, run.stderr
+
+    rows = [parse_row(line) for line in run.stdout.decode().splitlines()[1:]]
+    sound = read_sound()
+    assert rebuild_sound(rows, len(sound)) == sound
+    return rows, run.stderr.decode().splitlines()
+
+
+def parse_row(line):
+    *numbers, language, text = line.split("\t")
+    assert numbers == [str(int(number)) for number in numbers], line
+    return Row(*map(int, numbers), language, text)
+
+
+def rebuild_sound(rows, size):
+    """These samples have no gaps between their words, so the timeline alone is enough."""
+    sound = bytearray(size)
+    for row in rows:
+        sound[2 * row.on:2 * row.off] = frame_of(*place_of(row), row.language) * (row.off - row.on)
+    return sound
+
+
+def place_of(row):
+    return row.page, row.sentence, row.word
+
+
+def is_cut(row):
+    return row.off_ms - row.on_ms < WORD_MS
+
+
+@check
+def only_the_pages_that_she_stops_on_are_heard():
+    """She only stops on even pages, and flips past odd ones."""
+    script, stopped_on, now = [], set(), 0
     while now < 3_600_000:
-        print(now, "turn", random.randrange(1, PAGES, 2), file=script)
+        script.append(f"{now} turn {random.randrange(1, PAGES, 2)}")
         now += random.choice([1, 100, 399])
         page = random.randrange(2, PAGES + 1, 2)
         stopped_on.add(page)
-        print(now, "turn", page, "flicker", 80, file=script)
+        script.append(f"{now} turn {page} flicker 80")
         now += random.randrange(480, 5000)
-        print(now, "language", random.choice(LANGUAGES), file=script)
+        script.append(f"{now} language {random.choice(LANGUAGES)}")
         now += random.randrange(3000)
 
-command = [os.environ["PROGRAM"], "story", "turns.txt", "--sound", "out.wav"]
-timeline = subprocess.run(command, check=True, stdout=subprocess.PIPE, text=True).stdout
-with wave.open("out.wav") as output:
-    sound = output.readframes(output.getnframes())
+    rows, _ = play_script(script)
+    assert {row.page for row in rows} == stopped_on
 
-# These samples have no pauses, so the timeline alone is enough to rebuild the sound.
-rebuilt = bytearray(len(sound))
-heard = set()
-for row in timeline.splitlines()[1:]:
-    *numbers, language, _ = row.split("\t")
-    _, _, on, off, page, sentence, word = map(int, numbers)
-    rebuilt[2 * on:2 * off] = frame_of(page, sentence, word, language) * (off - on)
-    heard.add(page)
 
-assert rebuilt == sound
-assert heard == stopped_on
-
-# Each page is heard from when it settles until it's released, in the language that was set for it.
-expected = []
-with open("sensors.txt", "w") as script:
+@check
+def each_sensor_gets_its_own_page_read_from_when_it_settles_until_it_is_released():
+    script, expected = [], []
     for page in range(1, PAGES + 1):
         now, language = page * 1000, LANGUAGES[page % 2]
-        print(now, "language", language, file=script)
-        print(now, "sensor", page, "on", file=script)
-        print(now + 450, "sensor", page, "off", file=script)
+        script.append(f"{now} language {language}")
+        script.append(f"{now} sensor {page} on")
+        script.append(f"{now + 450} sensor {page} off")
         on, off = now + 399, now + 499
-        expected.append([on, off, on * RATE // 1000, off * RATE // 1000, page, 1, 1, language, "word"])
+        expected.append(Row(on, off, on * RATE // 1000, off * RATE // 1000, page, 1, 1, language, "word"))
 
-command[2] = "sensors.txt"
-timeline = subprocess.run(command, check=True, stdout=subprocess.PIPE, text=True).stdout
-assert timeline.splitlines()[1:] == ["\t".join(map(str, row)) for row in expected]
+    rows, _ = play_script(script)
+    assert rows == expected
 
-# A child stays on each page, and touches a word every 700 ms for 10 s. Every other touch is for the
-# next page, and is ignored. The story's words that are heard whole are all there, once and in order.
-touched, ignored = {}, []
-with open("touches.txt", "w") as script:
+
+@check
+def touches_are_said_or_reported_and_cost_none_of_the_story():
+    """She touches each page every 700 ms for 10 s, and just after each touch, the next page."""
+    script, touched, ignored = [], {}, []
     for page in range(1, PAGES + 1):
-        start = page * 15_000
-        print(start, "turn", page, "flicker", 40, file=script)
+        start, next_page = page * 15_000, page % PAGES + 1
+        script.append(f"{start} turn {page} flicker 40")
         for now in range(start + 500, start + 10_000, 700):
-            spot = page, random.randint(1, SENTENCES), random.randint(1, WORDS), "Igbo"
-            touched[now] = spot
-            print(now, "touch", *spot, file=script)
-            print(now + 1, "touch", page % PAGES + 1, 1, 1, "English", file=script)
-            ignored.append(f"Ignored the touch at {now + 1} ms, as page {page % PAGES + 1} wasn't open.")
+            sentence, word = random.randint(1, SENTENCES), random.randint(1, WORDS)
+            touched[now] = page, sentence, word
+            script.append(f"{now} touch {page} {sentence} {word} Igbo")
+            script.append(f"{now + 1} touch {next_page} 1 1 English")
+            ignored.append(f"Ignored the touch at {now + 1} ms, as page {next_page} wasn't open.")
 
-command[2] = "touches.txt"
-run = subprocess.run(command + ["--pause", "100"], check=True, capture_output=True, text=True)
-assert run.stderr.splitlines()[:-1] == ignored
-with wave.open("out.wav") as output:
-    sound = output.readframes(output.getnframes())
+    rows, messages = play_script(script, options=["--pause", "100"])
+    whole = [row for row in rows if not is_cut(row)]
+    assert messages[:-1] == ignored
+    assert all(row.language == "English" and row.off_ms in touched for row in rows if is_cut(row))
+    assert {row.on_ms: place_of(row) for row in whole if row.language == "Igbo"} == touched
+    assert [place_of(row) for row in whole if row.language == "English"] == WHOLE_STORY
 
-rebuilt = bytearray(len(sound))
-said, story = {}, []
-for row in run.stdout.splitlines()[1:]:
-    *numbers, language, _ = row.split("\t")
-    on_ms, off_ms, on, off, page, sentence, word = map(int, numbers)
-    rebuilt[2 * on:2 * off] = frame_of(page, sentence, word, language) * (off - on)
-    if off_ms - on_ms < WORD_MS:
-        assert language == "English" and off_ms in touched
-    elif language == "Igbo":
-        said[on_ms] = page, sentence, word, language
-    else:
-        story.append((page, sentence, word))
 
-assert rebuilt == sound
-assert said == touched
-assert story == list(itertools.product(*(range(1, n + 1) for n in (PAGES, SENTENCES, WORDS))))
-
-# A thumb or a peek at the next page drops each page ten times, and she comes straight back. The
-# words that are heard whole are again all there, once and in order, and only a drop cuts any.
-drops = set()
-with open("returns.txt", "w") as script:
+@check
+def coming_straight_back_costs_none_of_the_story():
+    """A thumb or a peek at the next page drops each page ten times."""
+    script, drops = [], set()
     for page in range(1, PAGES + 1):
         now = page * 25_000
-        print(now, "turn", page, file=script)
+        script.append(f"{now} turn {page}")
         for _ in range(10):
             now += random.randrange(400, 1000)
-            print(now, random.choice([f"sensor {page} off", f"turn {page % PAGES + 1}"]), file=script)
+            action = random.choice([f"sensor {page} off", f"turn {page % PAGES + 1}"])
+            script.append(f"{now} {action}")
             drops.add(now + 49)
             now += random.randrange(50, 400)
-            print(now, "turn", page, file=script)
+            script.append(f"{now} turn {page}")
 
-command[2] = "returns.txt"
-timeline = subprocess.run(command, check=True, stdout=subprocess.PIPE, text=True).stdout
-with wave.open("out.wav") as output:
-    sound = output.readframes(output.getnframes())
-
-rebuilt = bytearray(len(sound))
-story = []
-for row in timeline.splitlines()[1:]:
-    *numbers, language, _ = row.split("\t")
-    on_ms, off_ms, on, off, page, sentence, word = map(int, numbers)
-    rebuilt[2 * on:2 * off] = frame_of(page, sentence, word, language) * (off - on)
-    if off_ms - on_ms < WORD_MS:
-        assert off_ms in drops
-    else:
-        story.append((page, sentence, word))
-
-assert rebuilt == sound
-assert story == list(itertools.product(*(range(1, n + 1) for n in (PAGES, SENTENCES, WORDS))))
+    rows, _ = play_script(script)
+    assert all(row.off_ms in drops for row in rows if is_cut(row))
+    assert [place_of(row) for row in rows if not is_cut(row)] == WHOLE_STORY
