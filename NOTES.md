@@ -20,6 +20,7 @@ None.
 ### Sensors
 - The sensors and the switch are polled at the start of each millisecond, after all of that millisecond's events. So a page that's turned to at 0 is first heard at 399, on its 400th poll, and events that undo each other at the same time do nothing but end a flicker.
 - A `turn`, `close` or `sensor` line ends any flicker that's still going on. A `language` or `touch` line doesn't.
+- A page whose sensor never stays steady for the settling time is never read, and there's no warning.
 - A flicker's swings count like any other reading. So one that's cut short by a turn back to the old page can give that page a start of up to 3 ms.
 
 ### Sentences and switches
@@ -39,11 +40,19 @@ None.
 ### Books and samples
 - A language's name has to match in case and accents, but not in how its accents were typed. The timeline spells it as the book's first line does.
 - A word's times are rounded up to a frame, and the timeline's milliseconds are rounded down.
+- A sample is as long as its header says, and is refused if its file is shorter.
 - A sample that's named twice is stored once, even by another path or a symbolic link. A copy or a hard link is another sample.
 - No book is refused for its size in memory. A run whose sound wouldn't fit in a WAV file, which holds 4 GiB, is refused, and so may be one that would end in that file's last millisecond.
+
+### Paths
 - A sample's path is followed one name at a time. So `..` after a link goes up from where the link leads, and a missing folder is a missing file (exit 2), even if `..` comes next. A `/` or `/.` on the end is ignored, so `take.wav/` plays, though the system wouldn't open it.
+- A full path, in book.txt or in a link, has to start with the folder's real path, or with the full path that the book was given by on the command line. A link's can also start with the working folder and the book's path as it was given.
+- A book.txt that links out of the folder is refused with exit 2, and with the runtime's advice about package.stet.
 - One kind of link gets the runtime's advice about package.stet, above the message that it leaves the book's folder. The book has to be given by a relative path that's a link or has several names, such as `books/demo`, and the link has to be a full path elsewhere with those names in it, such as `/old/books/demo/take.wav`. Telling that from a link that works would need leave to read the working folder. The advice is printed even into a later sample, which that run never reads.
 
 ### A run's own files
+- The `--sound` name is checked again just before saving begins, in case a link has been made or an input moved there. A link that's made in the instant after that check isn't noticed, and nor is an input that's moved to that name during the save.
 - An input is both the file that was read and whatever has its name when saving begins. If one is deleted during the run, a new `--sound` file that the disk gives the same number is taken for it, and refused.
+- A terminal, a pipe or /dev/null can be both a stream and the sound or an input, and the two streams can share a file.
+- A file that's refused for being outside the book's folder isn't an input, so a message can still be printed into it.
 - Standard error is compared with every sample that book.txt names, even below a mistake. If book.txt is a pipe, it's only compared with those that the run reaches.

@@ -49,9 +49,8 @@ A book is a folder with its recordings, which are called samples, and a `book.tx
 - Pages are numbered from 1, and have any number of sentences. A page with none is just a picture.
 - Each sentence has a sample in each language, in the order of the first line. A language's name is one word.
 - A word's times are its start and end, in milliseconds from the start of its sample. Words go in order and can't overlap. A word is the rest of its line, even with a `#` in it, and a sample may have no words.
-- Samples are PCM WAV files of 8, 16, 24 or 32 bits, at 1000 Hz or more. They all need the same format, which the output then has too. A sample is as long as its header says, and is refused if its file is shorter.
-- Samples have to be inside the book's folder.
-- Here and in a script, indentation, blank lines and lines that start with `#` are ignored. Any kind of line ending will do.
+- Samples are PCM WAV files of 8, 16, 24 or 32 bits, at 1000 Hz or more. They have to be inside the book's folder, and all in the same format, which the output then has too.
+- Here and in a script, indentation, blank lines and lines that start with `#` are ignored. Nothing is quoted, and any kind of line ending will do.
 
 ## The script
 Each line is a time in milliseconds and an action, in order of time. The book starts shut, in its first language, and the run ends when the script is over and the book has nothing left to play.
@@ -65,9 +64,7 @@ Each line is a time in milliseconds and an action, in order of time. The book st
 | `3000 touch 1 2 4 Yoruba` | On page 1, in sentence 2, the fourth Yoruba word is touched. These are the timeline's numbers, and the book has to have that word. |
 | `5000 close` | Every sensor goes off. This can `flicker` too. |
 
-The sensors show a page when its own is the only one on. Once they've shown it for 400 ms without a break (`--settle MS`), it has *settled*, and is read from the top unless she has come straight back to it. Once they haven't shown it at all for 50 ms (`--release MS`), it's *dropped* and goes quiet. A page is *open* from when it settles until it's dropped or another settles.
-
-Each wait can be from 4 to 65,535 ms, since a shorter one couldn't hide a flicker. A page whose worn sensor is never steady for long enough is never read, and there's no warning.
+The sensors show a page when its own is the only one on. Once they've shown it for 400 ms without a break (`--settle MS`), it has *settled*, and is read from the top unless she has come straight back to it. Once they haven't shown it at all for 50 ms (`--release MS`), it's *dropped* and goes quiet. A page is *open* from when it settles until it's dropped or another settles. Each wait can be from 4 to 65,535 ms, since a shorter one couldn't hide a flicker.
 
 ### Coming straight back
 If a page settles again at most 3,000 ms (`--keep MS`, from 0 to 65,535) after the millisecond in which it was dropped, and no other page has settled in between, the story carries on where it stopped, or from the start of a word that was cut. If the page had ended, nothing more is read. A page that's just a picture counts as another page, and each drop starts the count afresh. The settling time counts too, so with a `--keep` below `--settle`, such as 0, every page is read from its top, with no warning.
@@ -91,7 +88,7 @@ The sound goes to the `--sound` file. **Any file of that name is replaced withou
 
 The timeline goes to standard output, with a tab-separated row for each time that a word is lit. A frame is one instant of sound, so the frames are exact positions in the sound, and `off_frame` is the first dark one.
 
-A word or a language's name that has a straight double quote is printed between double quotes, with its own doubled, as a spreadsheet expects. So `"I` becomes `"""I"`. No other field is quoted. Books and scripts are written with no quoting.
+A word or a language's name that has a straight double quote is printed between double quotes, with its own doubled, as a spreadsheet expects. So `"I` becomes `"""I"`. No other field is quoted.
 
 Standard error says how much memory the real book would need. Its cues are the word timings, packed into tables of bits. Its working memory is what the firmware keeps between calls, which is 208 bytes for any book in a 64-bit build.
 
@@ -134,29 +131,25 @@ These hold for every book, script and choice of options, however large the book 
 
 **Your files**
 - A run saves no file but the `--sound` file, and saves nothing unless the book and the script have been read and played. You only get a timeline if the sound was saved.
-- A run won't play from a file that the system says is the `--sound` file, or the file that the timeline or the messages go to. Finding where those two go is only tested.
+- A run won't play from a file that the system says, just before it's read, is the `--sound` file, or the file that the timeline or the messages go to. Finding where those two go is only tested.
 - The sound isn't saved if, once the script has been played, the system says that it would replace one of those two files or a file on the run's list of inputs. That the list has every input, and still knows one that has moved, is only tested.
-- You get no message, except about a wrong option, if a search finds that it would go into one of your inputs. That search is only tested.
+- The program prints no message, except about a wrong option, if a search finds that it would go into one of your inputs. That search is only tested.
 - A sample is only read by a path that the system confines to the book's folder. Which paths are accepted, and which file each leads to, is only tested.
 
 ## What's only tested
-- Tests check that the book, the script and the samples are read as they were meant, and that mistakes in them are refused. Whole runs on small generated books are compared with a plain model, from the text to the output's bytes. On a large book, an hour's sound is rebuilt from its timeline alone, with touches, with drops and with neither.
-- They check that an ordinary reader of tab-separated files gets back each row, with its word and language as the book spells them.
-- They check the WAV header and padding, and the timeline's heading. They also check that a word that's lit without a break gets one row and not several, and a touched word a row of its own.
-- They check the two lines that hand the sound on: `put` in src/output.stet, whose bytes are only counted, and the call of `io.save_with` in src/main.stet. No proof would see the first change a byte, or the second add one.
-- They check that the bytes reach the disk and standard output, that a link to an input is recognized, and that the timeline and the messages stay out of the inputs and the sound's file. They also check that a crash or a failing disk leaves the old sound file or the new one.
-- They check the options and their defaults, the messages, the exit codes, and the sizes of the cue tables and the working memory.
+- Tests check that the book, the script and the samples are read as they were meant, and that mistakes are refused. Whole runs on small generated books are compared with a plain model, and on a 300-page book an hour's sound is rebuilt from its timeline alone.
+- They check that an ordinary reader of tab-separated files gets back each row, that a word that's lit without a break gets just one row, and that a touched word gets its own.
+- They check that the bytes reach the disk and standard output unchanged. No proof would see `put` in src/output.stet change a byte of the sound, or the call of `io.save_with` in src/main.stet add one.
+- They check that links and redirects can't harm a run's own files, and that a crash or a failing disk leaves the old sound file or the new one.
+- They check the WAV header and padding, the timeline's heading, the options, the messages, the exit codes and the memory sizes.
 
 Reading the inputs, building the cue tables and writing the outputs aren't proved never to crash. A bad index or an overflow there would stop the run, and not go unnoticed.
 
 ## Links, redirects and other rare cases
-A sample's path may have `..` and links, so long as it stays inside the book's folder at every step. A full path, in book.txt or in a link, has to start with the folder's real path, or with the full path that the book was given by on the command line. A link's can also start with the working folder and the book's path as it was given. Any other way out is a mistake, even if it comes back in, as `../demo/take.wav` does. A book.txt that links out of the folder is refused with exit 2, and with the runtime's advice about package.stet.
+A sample's path may have `..` and links, so long as it stays inside the book's folder at every step. Any way out is a mistake, even if it comes back in, as `../demo/take.wav` does.
 
-A run is refused if standard output or standard error goes to the `--sound` file or to an input. A terminal, a pipe or /dev/null can be shared, and the two streams can share a file. Nothing can save a file that the shell's `>` or `2>` has already emptied.
+A run is refused if standard output or standard error goes to the `--sound` file or to an input. If standard error goes to an input, the run exits 2 and **prints nothing at all,** unless an option is wrong. Nothing can save a file that the shell's `>` or `2>` has already emptied.
 
-If standard error goes to the script, book.txt or a sample, by any name, the run exits 2, saves nothing and **prints nothing at all,** even if there's a mistake as well. Only a wrong option is still reported there. A file that's refused for being outside the book's folder isn't an input, so it isn't protected, and NOTES.md has two rare cases with a sample that the run never reaches.
+A run that's killed while saving can leave a hidden, unfinished copy beside the `--sound` file.
 
-The `--sound` name is checked again just before saving begins, in case a link has been made or an input moved there during the run. A link that's made in the instant after that check isn't noticed, and nor is an input that's moved to that name during the save. A run that's killed while saving can leave a hidden, unfinished copy beside the `--sound` file.
-
-## Changing the program
-Start at `run` in src/main.stet, which has the steps of a run. The firmware is src/device.stet. Whole runs are tested in src/runs/, and the scripts in test/ try the built program. `stet prove` checks the proofs, and `stet test --scripts` runs all the tests. NOTES.md lists the rules that must always hold, and the finer ones that aren't given here.
+NOTES.md has the finer rules, such as those for full paths and for links that are made during a run.
