@@ -140,7 +140,7 @@ These hold for every book, script and choice of options, however large the book 
 - Tests check that the book, the script and the samples are read as they were meant, and that mistakes are refused. Whole runs on small generated books are compared with a plain model, and on a 300-page book an hour's sound is rebuilt from its timeline alone.
 - They check that an ordinary reader of tab-separated files gets back each row, that a word that's lit without a break gets just one row, and that a touched word gets its own.
 - They check that the bytes reach the disk and standard output unchanged. No proof would see `put` in src/output.stet change a byte of the sound, or the call of `io.save_with` in src/main.stet add one.
-- They check that links and redirects can't harm a run's own files, and that a crash or a failing disk leaves the old sound file or the new one.
+- They check that a link or a redirect to a run's own file is recognized, and that a crash or a failing disk leaves the old sound file or the new one.
 - They check the WAV header and padding, the timeline's heading, the options, the messages, the exit codes and the memory sizes.
 
 Reading the inputs, building the cue tables and writing the outputs aren't proved never to crash. A bad index or an overflow there would stop the run, and not go unnoticed.
